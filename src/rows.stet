@@ -1,0 +1,60 @@
+// The decoder is a list of rows. A row that matches turns its wires on, and nothing turns one off.
+import ./wires { Wire, Wires }
+
+// T0 is the fetch, which is the same for every opcode. Rows belong to T1 through T7.
+pub type Step = u8 where it <= 7
+
+pub data Flags { zero: Bool = false, carry: Bool = false }
+
+// All that the decoder sees of an instruction. The flags are latched with the opcode at the fetch,
+// so an instruction that changes them doesn't change its own rows.
+pub data Instruction { opcode: u8, flags: Flags }
+
+// The bits in `mask` have to be as they are in `bits`. A flag that's none may have either value.
+pub data Pattern { mask: u8, bits: u8, zero: Bool? = none, carry: Bool? = none }
+
+pub data Row { pattern: Pattern, step: Step, wires: Wires }
+
+pub fn Pattern.matches(self, instruction: Instruction) -> Bool {
+  (instruction.opcode ^ @bits) & @mask == 0
+    and @zero != some(not instruction.flags.zero)
+    and @carry != some(not instruction.flags.carry)
+}
+
+pub fn Row.fires(self, instruction: Instruction, step: Step) -> Bool {
+  @step == step and @pattern.matches(instruction)
+}
+
+pub fn control_word(rows: [Row], instruction: Instruction, step: Step) -> Wires {
+  // A wire is on exactly when some row that fires names it.
+  claim every wire: Wire {
+    result.has(wire) == any row in rows { row.fires(instruction, step) and row.wires.has(wire) }
+  }
+
+  var on = Wires {}
+  for at, row in rows {
+    invariant every wire: Wire {
+      on.has(wire)
+        == any done in rows[..at] { done.fires(instruction, step) and done.wires.has(wire) }
+    }
+
+    if row.fires(instruction, step) { on = on.union(row.wires) }
+  }
+
+  on
+}
+
+// Shuffling the rows, or repeating some, turns no wire on or off.
+pub proof fn row_order_is_ignored(
+  rows: [Row],
+  shuffled: [Row],
+  instruction: Instruction,
+  step: Step,
+) {
+  require every row in rows { shuffled.has(row) }
+  require every row in shuffled { rows.has(row) }
+  claim every wire: Wire {
+    control_word(rows, instruction, step).has(wire)
+      == control_word(shuffled, instruction, step).has(wire)
+  }
+}
