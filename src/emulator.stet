@@ -1,6 +1,6 @@
 // Runs programs. This module is given rows and never names, so it can't tell a documented opcode
 // from an accident.
-import ./datapath { Buses, Machine, memory_size, undriven }
+import ./datapath { Buses, Machine, Registers, memory_size, undriven }
 import ./rows { Flags, Instruction, Row }
 import ./sequencer { Ending, Pulse, Schedule }
 
@@ -30,8 +30,8 @@ fn in_slot(slot: Int) -> Instruction {
 
 pub data Fetch { address: u8, instruction: Instruction }
 
-// What happened in one tick of the clock.
-pub type Event = fetch(Fetch) | pulse(Pulse, Buses)
+// What happened in one tick of the clock. A fetch has the registers from before it.
+pub type Event = fetch(Registers, Instruction) | pulse(Pulse, Buses)
 
 pub data Emulator {
   machine: Machine,
@@ -56,7 +56,7 @@ pub inline fn Emulator.run(edit self, rom: Rom, count: Int, watch: fn(Event)) ->
     address = @machine.registers.pc
     instruction = Instruction { opcode: @machine.memory[address], flags: @machine.registers.flags }
     @last_fetch = Fetch { address, instruction }
-    watch(:fetch(Fetch { address, instruction }))
+    watch(:fetch(@machine.registers, instruction))
 
     schedule = rom.schedule(instruction)
     execute(edit @machine, schedule, (pulse, buses) => watch(:pulse(pulse, buses)))

@@ -21,6 +21,7 @@ type Command =
 
 data RunOptions {
   binary: Bool,   // read the program as raw bytes
+  trace: Bool,    // print each step and its buses, in place of the program's output
   limit: Limit?,  // stop after N instructions
 }
 
@@ -78,7 +79,11 @@ fn run_program(decoder: Decoder, program: Program, options: RunOptions) -> u8 {
     }
 
     ending = emulator.run(rom, count, event => {
-      if event is :pulse(pulse, buses) and pulse.on.has(:output) { output.push(buses.result) }
+      if options.trace {
+        output.extend(trace.line(event, decoder.names))
+      } else if event is :pulse(pulse, buses) and pulse.on.has(:output) {
+        output.push(buses.result)
+      }
     })
 
     if not output.is_empty() { write(output) }

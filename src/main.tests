@@ -45,6 +45,18 @@ test "a program that jumps to itself keeps fetching, so it isn't a hang" with sc
   })
 }
 
+test "a trace shows each step" with scenarios {
+  with_tool(() => {
+    expect run_command("run --trace -", input: "8E 41 00").stdout.lines() == [
+      "00  T0  fetch 8E, unassigned                              A=00 X=00 S=00 PC=00 Z=0 C=0",
+      "    T1  [PC] -> W; PC+1 -> PC; T6 -> next                 addr=01 left=FF right=41 result=41",
+      "    T6  W -> A, X, Z; T0 -> next                          addr=FF left=00 right=41 result=41",
+      "02  T0  fetch 00, HALT                                    A=41 X=41 S=00 PC=02 Z=0 C=0",
+      "    T1  stop the clock                                    addr=FF left=FF right=FF result=FF",
+    ]
+  })
+}
+
 test "the printed rows can be edited and run" with scenarios {
   with_tool(() => {
     write_file("mine", run_command("rows").stdout + "00000001 xx T1 right-1 -> result\n")
