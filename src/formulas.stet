@@ -1,0 +1,146 @@
+// Formulas for bytes, in terms of the registers and memory from before an instruction.
+//
+// Each formula is simplified and then stored once, so two that are the same have the same Term.
+// Equal Terms always have equal values. The reverse isn't promised, since the algebra is simple.
+
+pub type Term = Int
+
+pub type Register = a | x | s | pc
+
+// A comparison is FF if it's true and 0 if it isn't, so that it can be ANDed like any byte.
+pub type Operator =
+  | add
+  | subtract
+  | bit_or
+  | bit_xor
+  | shift_left
+  | shift_right
+  | less
+  | equal
+  | carries
+
+pub type Formula =
+  | constant(u8)
+  | start(Register)
+  | load(address: Term)
+  | offset(base: Term, by: u8)
+  | binary(Operator, Term, Term)
+  | bit_and(List<Term>)
+  | choice(condition: Term, then: Term, otherwise: Term)
+
+pub type Formulas { by_term: List<Formula> = [], terms: Map<Formula, Term> = Map() }
+
+// The constants come first, so that each is its own Term, and then the registers.
+pub fn Formulas.new() -> Formulas {
+  var formulas = Formulas {}
+  for value in 0..256 { _ = formulas.term_of(:constant(u8(value))) }
+  for register in Register.all { _ = formulas.term_of(:start(register)) }
+  formulas
+}
+
+pub fn constant(value: u8) -> Term { value }
+
+pub fn truth(value: Bool) -> Term {
+  if value { 0xff } else { 0 }
+}
+
+pub fn start(register: Register) -> Term { 256 + Int(register) }
+
+pub fn Formulas.get(self, term: Term) -> read Formula { @by_term[term] }
+
+fn Formulas.term_of(edit self, take formula: Formula) -> Term {
+  if @terms.get(formula) is some(known) { return known }
+  term = @by_term.size
+  @terms[formula] = term
+  @by_term.push(formula)
+  term
+}
+
+pub fn Formulas.load(edit self, address: Term) -> Term { @term_of(:load(address)) }
+
+// Splits a term into a base and a constant that's added to it.
+pub fn Formulas.split_offset(self, term: Term) -> (Term, u8) {
+  match @get(term) {
+    :constant(value) => (constant(0), value)
+    :offset(base, by) => (base, by)
+    else => (term, 0)
+  }
+}
+
+pub fn Formulas.offset(edit self, term: Term, by: u8) -> Term {
+  (base, already) = @split_offset(term)
+  total = already +% by
+  if base == constant(0) {
+    constant(total)
+  } else if total == 0 {
+    base
+  } else {
+    @term_of(:offset(base, total))
+  }
+}
+
+// What a bus with these sources carries.
+pub fn Formulas.bit_and(edit self, sources: [Term]) -> Term {
+  var mask: u8 = 0xff, parts = List<Term>()
+  for source in sources {
+    flattened: List<Term> = if @get(source) is :bit_and(inner) { copy inner } else { [source] }
+    for part in flattened {
+      if @get(part) is :constant(value) { mask &= value } else { parts.push_unique(part) }
+    }
+  }
+
+  if mask == 0 or parts.is_empty() { return constant(mask) }
+  parts.sort()
+  if mask != 0xff { parts.push(constant(mask)) }
+  if parts.size == 1 { parts[0] } else { @term_of(:bit_and(parts)) }
+}
+
+pub fn Formulas.binary(edit self, operator: Operator, first: Term, second: Term) -> Term {
+  // Where the order doesn't matter, the later term goes on the left, and so a constant on the
+  // right.
+  is_symmetric = operator is :add | :bit_or | :bit_xor | :equal | :carries
+  (left, right) = if is_symmetric and first < second { (second, first) } else { (first, second) }
+
+  if @get(right) is :constant(known) {
+    if @get(left) is :constant(other) { return constant(operator.apply(other, known)) }
+    match operator {
+      :add => return @offset(left, known)
+      :subtract => return @offset(left, 0 -% known)
+      :bit_or | :bit_xor if known == 0 => return left
+      :bit_or if known == 0xff => return right
+      :less | :carries if known == 0 => return truth(false)
+      else => {}
+    }
+  }
+
+  (left_base, left_offset) = @split_offset(left)
+  (right_base, right_offset) = @split_offset(right)
+  match operator {
+    :subtract if left_base == right_base => constant(left_offset -% right_offset)
+    :equal if left_base == right_base => truth(left_offset == right_offset)
+    :bit_or if left == right => left
+    :bit_xor | :less if left == right => constant(0)
+    :less if left == constant(0xff) => truth(false)
+    else => @term_of(:binary(operator, left, right))
+  }
+}
+
+pub fn Formulas.choice(edit self, condition: Term, then: Term, otherwise: Term) -> Term {
+  if condition == truth(true) or then == otherwise { return then }
+  if condition == truth(false) { return otherwise }
+  @term_of(:choice(condition, then, otherwise))
+}
+
+pub fn Operator.apply(self, left: u8, right: u8) -> u8 {
+  match self {
+    :add => left +% right
+    :subtract => left -% right
+    :bit_or => left | right
+    :bit_xor => left ^ right
+    :shift_left => if right < 8 { left <<% right } else { 0 }
+    :shift_right => if right < 8 { left >> right } else { 0 }
+    :less => u8(truth(left < right))
+    :equal => u8(truth(left == right))
+    :carries => u8(truth(Int(left) + right > 0xff))
+  }
+}
