@@ -1,0 +1,87 @@
+// Sorts the unassigned opcodes into duplicates, hybrids and hangs.
+import ./effects { Effect, effect_of }
+import ./formulas { Formulas }
+import ./rows { Flags, Instruction, Row }
+import ./sequencer { Schedule, schedule }
+
+const all_flags: [Flags; 4] = [
+  Flags { zero: false, carry: false },
+  Flags { zero: false, carry: true },
+  Flags { zero: true, carry: false },
+  Flags { zero: true, carry: true },
+]
+
+// What an opcode does when it's fetched with these flags. A hang has no effect.
+pub data Case { flags: Flags, schedule: Schedule, effect: Effect? }
+
+// There's a case for each of `all_flags`.
+pub data Behavior { cases: List<Case> }
+
+pub type Kind = documented | duplicate(original: u8) | hybrid | hang
+
+// Both lists have an item for each opcode.
+pub data Catalog { formulas: Formulas, behaviors: List<Behavior>, kinds: List<Kind> }
+
+spec fn can_hang(rows: [Row], opcode: u8) -> Bool {
+  any flags: Flags {
+    schedule(rows, Instruction { opcode, flags }).ending is :hangs(_)
+  }
+}
+
+pub fn Catalog.new(rows: [Row], names: Map<u8, Text>) -> Catalog {
+  // Every opcode has a kind, and only the named ones are left out as documented.
+  claim result.kinds.size == 256
+  claim every opcode: u8 { (result.kinds[opcode] is :documented) == names.has(opcode) }
+  claim every opcode: u8 {
+    (result.kinds[opcode] is :hang) == (not names.has(opcode) and can_hang(rows, opcode))
+  }
+
+  var formulas = Formulas.new(), behaviors = List<Behavior>()
+  for opcode in 0..256 { behaviors.push(behavior_of(edit formulas, rows, u8(opcode))) }
+  kinds = List.filled_by(256, opcode => kind_of(behaviors, names, u8(opcode)))
+  Catalog { formulas, behaviors, kinds }
+}
+
+fn behavior_of(edit formulas: Formulas, rows: [Row], opcode: u8) -> Behavior {
+  claim result.hangs() == can_hang(rows, opcode)
+
+  var cases = List<Case>()
+  for at, flags in all_flags {
+    invariant cases.size == at
+    invariant every i in 0..at {
+      cases[i].schedule.ending == schedule(rows, Instruction { opcode, flags: all_flags[i] }).ending
+    }
+
+    steps = schedule(rows, Instruction { opcode, flags })
+    effect = effect_of(edit formulas, steps)
+    cases.push(Case { flags, schedule: steps, effect })
+  }
+
+  prove every flags: Flags { flags == all_flags[2 * Int(flags.zero) + Int(flags.carry)] }
+  Behavior { cases }
+}
+
+fn kind_of(behaviors: [Behavior], names: Map<u8, Text>, opcode: u8) -> Kind {
+  if names.has(opcode) { return :documented }
+  behavior = behaviors[opcode]
+  if behavior.hangs() { return :hang }
+  for other in 0..256 {
+    if names.has(u8(other)) and behavior.has_same_effect(behaviors[other]) {
+      return :duplicate(u8(other))
+    }
+  }
+
+  :hybrid
+}
+
+fn Behavior.hangs(self) -> Bool { @cases.any(case => case.schedule.ending is :hangs(_)) }
+
+// The timing may differ.
+fn Behavior.has_same_effect(self, other: Behavior) -> Bool {
+  for i, case in @cases {
+    (some(mine), some(theirs)) = (case.effect, other.cases[i].effect) else return false
+    if not mine.is_same(theirs, case.flags) { return false }
+  }
+
+  true
+}
