@@ -5,6 +5,7 @@ import system
 import ./decoder { Decoder }
 import ./emulator { Emulator, Program, Rom }
 import ./hex
+import ./listing { Class, Listing }
 import ./thrift8
 import ./trace
 
@@ -17,7 +18,9 @@ data Options {
 
 type Command =
   | run(program: cli.FileOrDash, RunOptions)  // run a program that's written as hex bytes
-  | rows                                      // print the Thrift-8's decoder, to read or to edit
+  // list the unassigned opcodes, with their effects, transfers and timing
+  | catalog(CatalogOptions)
+  | rows  // print the Thrift-8's decoder, to read or to edit
 
 data RunOptions {
   binary: Bool,   // read the program as raw bytes
@@ -25,9 +28,14 @@ data RunOptions {
   limit: Limit?,  // stop after N instructions
 }
 
+data CatalogOptions {
+  only: Class?,  // list just one class
+}
+
 type Limit = Int where it >= 1
 
 Options is cli.Cli { decoder as "-d --decoder FILE", command as "COMMAND" }
+CatalogOptions is cli.Cli { only as "--only" }
 RunOptions is cli.Cli { limit as "--limit N" }
 
 const exit_hung: u8 = 1
@@ -104,6 +112,7 @@ fn perform(options: Options) -> u8 {
   decoder = read_decoder(options.decoder)
   match options.command {
     :run(file, run) => return run_program(decoder, read_program(file, run.binary), run)
+    :catalog(catalog) => write(Listing.new(decoder).unassigned(catalog.only))
     :rows => write(thrift8.text())
   }
 

@@ -72,6 +72,20 @@ test "names make no difference to a run" with scenarios {
   })
 }
 
+test "the catalog can be limited to one class" with scenarios {
+  with_tool(() => {
+    write_file("tiny", "name 00 NOP\n11111111 xx T2 T1 -> next")
+    expect run_command("-d tiny catalog --only hang").stdout.lines() == [
+      "FF  hang",
+      "    repeats T1 T2 for ever",
+      "      T1  idle",
+      "      T2  T1 -> next",
+      "",
+      "1 documented, 255 unassigned: 254 duplicates, 0 hybrids, 1 hang",
+    ]
+  })
+}
+
 test "bad input is refused" with scenarios {
   with_tool(() => {
     expect run_command("run x") == refused("\"x\": no such file or folder")

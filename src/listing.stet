@@ -1,0 +1,118 @@
+// The catalog as text.
+import ./catalog { Behavior, Case, Catalog, Kind }
+import ./decoder { Decoder }
+import ./hex
+import ./notation
+import ./rows { Flags }
+import ./trace
+import ./transfers
+
+pub table Class | plural: Str {
+  duplicate     | "duplicates"
+  hybrid        | "hybrids"
+  hang          | "hangs"
+}
+
+table class_of(kind: Kind) -> Class? {
+  :documented   => none
+  :duplicate(_) => :duplicate
+  :hybrid       => :hybrid
+  :hang         => :hang
+}
+
+pub data Listing { decoder: Decoder, catalog: Catalog }
+
+pub fn Listing.new(take decoder: Decoder) -> Listing {
+  catalog = Catalog.new(decoder.rows, decoder.names)
+  Listing { decoder, catalog }
+}
+
+// Lists the unassigned opcodes, or just those of one class.
+pub fn Listing.unassigned(self, only: Class?) -> Text {
+  var text = ""
+  for opcode, kind in @catalog.kinds {
+    class = class_of(kind) else continue
+    if only is none or only == class { text.add("{@entry(u8(opcode))}\n") }
+  }
+
+  "{text}{@totals()}"
+}
+
+fn Listing.totals(self) -> Text {
+  counts = Class.all.map(class => {
+    @catalog.kinds.count(kind => class_of(kind) == class).with_noun(class.name, class.plural)
+  })
+
+  "{@decoder.names.size} documented, {256 - @decoder.names.size} unassigned: {counts.join(", ")}\n"
+}
+
+// A heading, and then each way that the opcode can go.
+fn Listing.entry(self, opcode: u8) -> Text {
+  cases = @catalog.behaviors[opcode].cases
+  var text = "{hex.byte(opcode)}  {@heading(opcode)}\n"
+  for i, case in cases {
+    if cases[..i].any(earlier => earlier.schedule == case.schedule) { continue }
+    alike = cases.filter(other => other.schedule == case.schedule).map(other => other.flags)
+    text.add("    {condition(alike).map(words => "if {words}, ") else ""}{@outcome(case)}\n")
+    for pulse in case.schedule.pulses {
+      text.add("      T{pulse.step}  {transfers.describe(pulse.on)}\n")
+    }
+  }
+
+  text
+}
+
+fn Listing.heading(self, opcode: u8) -> Text {
+  behavior = @catalog.behaviors[opcode]
+  match @catalog.kinds[opcode] {
+    :documented => "documented as {@name(opcode)}"
+    :duplicate(original) => {
+      "duplicate of {@name(original)} ({hex.byte(original)}), {compare_timing(behavior, @catalog.behaviors[original])}"
+    }
+    :hybrid => "hybrid"
+    :hang => {
+      hanging =
+        behavior.cases.filter(case => case.schedule.ending is :hangs(_)).map(case => case.flags)
+      "hang{condition(hanging).map(words => " if {words}") else ""}"
+    }
+  }
+}
+
+fn Listing.name(self, opcode: u8) -> Str {
+  @decoder.names.get(opcode) else panic("it's documented")
+}
+
+// The timing and the effect. The count of steps includes the fetch.
+fn Listing.outcome(self, case: Case) -> Text {
+  effect = case.effect else return "repeats {trace.repeated_steps(case.schedule)} for ever"
+  length = notation.length(@catalog.formulas, effect)
+      .map(bytes => ", {bytes.with_noun("byte", "bytes")}")
+    else ""
+  "{1 + case.schedule.pulses.size} steps{length}: {notation.describe(@catalog.formulas, effect)}"
+}
+
+fn compare_timing(behavior: Behavior, original: Behavior) -> Text {
+  extra = List.filled_by(behavior.cases.size, i => {
+    behavior.cases[i].schedule.pulses.size - original.cases[i].schedule.pulses.size
+  })
+
+  if extra.any(steps => steps != extra[0]) { return "with different timing" }
+  if extra[0] == 0 { return "with the same timing" }
+  "{extra[0].abs().with_noun("step", "steps")} {if extra[0] > 0 { "slower" } else { "faster" }}"
+}
+
+// Describes some different values of the flags, or returns none if it's all four.
+fn condition(values: [Flags]) -> Text? {
+  if values.size == 4 { return none }
+  var terms = List<Text>()
+  for flags in values {
+    (zero, carry) = ("Z={Int(flags.zero)}", "C={Int(flags.carry)}")
+    ignores_carry = values.has(Flags { ..flags, carry: not flags.carry })
+    ignores_zero = values.has(Flags { ..flags, zero: not flags.zero })
+    if ignores_carry { terms.push_unique(zero) }
+    if ignores_zero { terms.push_unique(carry) }
+    if not ignores_carry and not ignores_zero { terms.push("{zero} and {carry}") }
+  }
+
+  terms.join(" or ")
+}

@@ -1,0 +1,54 @@
+import random
+import ./thrift8
+
+fn entry_lines(opcode: u8) -> List<Text> {
+  Listing.new(thrift8.load()).entry(opcode).lines().map(line => "{line}")
+}
+
+test "a duplicate's entry names its original, and compares their timing" {
+  expect entry_lines(0x05) == [
+    "05  duplicate of TEST A (61), 1 step faster",
+    "    2 steps, 1 byte: Z = (A == 0)",
+    "      T1  A -> A, Z; T0 -> next",
+  ]
+  expect entry_lines(0x0d)[0] == "0D  duplicate of LD X,A (09), with the same timing"
+  expect entry_lines(0x30)[0] == "30  duplicate of JMP n (10), 4 steps slower"
+  expect entry_lines(0x31)[0] == "31  duplicate of JZ n (11), with different timing"
+}
+
+test "an opcode that only sometimes hangs has both ways listed" {
+  expect entry_lines(0x3d) == [
+    "3D  hang if Z=1",
+    "    if Z=0, 2 steps, 2 bytes: no effect",
+    "      T1  [PC] -> W; PC+1 -> PC; T0 & T3 & T5 = T0 -> next",
+    "    if Z=1, repeats T1 for ever",
+    "      T1  [PC] -> W; PC+1 -> PC; T3 & T5 = T1 -> next",
+  ]
+}
+
+test "conditions are written briefly" {
+  (neither, zero, carry) = (Flags {}, Flags { zero: true }, Flags { carry: true })
+  expect condition([zero]) == "Z=1 and C=0"
+  expect condition([neither, zero]) == "C=0"
+  expect condition([zero, carry]) == "Z=1 and C=0 or Z=0 and C=1"
+  expect condition([neither, zero, carry]) == "Z=0 or C=0"
+}
+
+test "each unassigned opcode is listed once, in order, and in one class" {
+  listing = Listing.new(thrift8.load())
+  listed = listed_opcodes(listing.unassigned(none))
+  expect listed
+    == List.filled_by(256, i => u8(i)).filter(opcode => not listing.decoder.names.has(opcode))
+  expect Class.all.flat_map(class => listed_opcodes(listing.unassigned(class))).sorted() == listed
+}
+
+fn listed_opcodes(text: Str) -> List<u8> {
+  text.lines().filter_map(line => hex.parse_byte(line.cut_text("  ").0))
+}
+
+test "the order of the rows makes no difference to the catalog" {
+  var rng = random.new(each(0..3)), lines = thrift8.text().lines().map(line => "{line}")
+  rng.shuffle(edit lines)
+  expect Listing.new(Decoder.parse(lines.join("\n"))).unassigned(none)
+    == Listing.new(thrift8.load()).unassigned(none)
+}
