@@ -1,7 +1,7 @@
-// Writes an effect as assignments, such as `A = X = n; Z = (n == 0)`. The right-hand sides use the
-// values from before the instruction: PC is the opcode's address, and n is the byte after it.
+// Writes an effect as assignments, such as `A = X = n; Z = (new A == 0)`. The right-hand sides use
+// the values from before the instruction: PC is the opcode's address, and n is the byte after it.
 import ./effects { Effect }
-import ./formulas { Formulas, Operator, Term, start, truth }
+import ./formulas { Formulas, Operator, Term, constant, start, truth }
 import ./hex
 
 // Written out in full, a formula could grow tenfold with each step. So a part that's longer than
@@ -35,12 +35,25 @@ pub fn describe(formulas: Formulas, effect: Effect) -> Text {
     places.clear()
   }
 
-  if effect.zero is some(term) { parts.push("Z = {writer.flag(formulas, term)}") }
+  if effect.zero is some(term) {
+    text = zero_test(formulas, effect, term) else writer.flag(formulas, term)
+    parts.push("Z = {text}")
+  }
+
   if effect.carry is some(term) { parts.push("C = {writer.flag(formulas, term)}") }
   if effect.halts { parts.push("halts") }
   if parts.is_empty() { return "no effect" }
   if writer.definitions.is_empty() { return parts.join("; ") }
   "{parts.join("; ")}; where {writer.definitions.join(", ")}"
+}
+
+// Z usually tests what was just put in a register, and that needn't be written twice.
+fn zero_test(formulas: Formulas, effect: Effect, term: Term) -> Text? {
+  :binary(:equal, tested, zero) = formulas.get(term) else return none
+  if zero != constant(0) { return none }
+  if tested == effect.a and tested != start(:a) { return "(new A == 0)" }
+  if tested == effect.x and tested != start(:x) { return "(new X == 0)" }
+  none
 }
 
 // A compound text needs parentheses when it's an operand.

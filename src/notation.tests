@@ -17,9 +17,11 @@ test "effects on the Thrift-8" {
   expect effect_text(decoder, 0x03) == "out = A & X"
   expect effect_text(decoder, 0x04) == "A = FF; Z = 0"
   expect effect_text(decoder, 0x38) == "S = S-1; PC = n; [S-1] = PC+2"
-  expect effect_text(decoder, 0x69) == "A = A & (A-1); Z = ((A & (A-1)) == 0)"
-  expect effect_text(decoder, 0x8e) == "A = X = n; Z = (n == 0)"
-  expect effect_text(decoder, 0xd6) == "A = n + A; Z = ((n + A) == 0); C = (n + A > FF)"
+  expect effect_text(decoder, 0x69) == "A = A & (A-1); Z = (new A == 0)"
+  expect effect_text(decoder, 0x8e) == "A = X = n; Z = (new A == 0)"
+  expect effect_text(decoder, 0x09) == "X = A; Z = (new X == 0)"
+  expect effect_text(decoder, 0xf6) == "Z = ((A - n) == 0); C = (A < n)"
+  expect effect_text(decoder, 0xd6) == "A = n + A; Z = (new A == 0); C = (n + A > FF)"
 }
 
 test "a load may see the instruction's own store" {
