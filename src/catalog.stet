@@ -74,6 +74,11 @@ fn kind_of(behaviors: [Behavior], names: Map<u8, Text>, opcode: u8) -> Kind {
   :hybrid
 }
 
+// The first opcode before this one that has the same effect.
+pub fn Catalog.earlier_twin(self, opcode: u8) -> u8? {
+  u8(try @behaviors[..opcode].find_where(other => other.has_same_effect(@behaviors[opcode])))
+}
+
 fn Behavior.hangs(self) -> Bool { @cases.any(case => case.schedule.ending is :hangs(_)) }
 
 // The timing may differ.

@@ -2,6 +2,7 @@
 import ./catalog { Behavior, Case, Catalog, Kind }
 import ./decoder { Decoder }
 import ./hex
+import ./lineage
 import ./notation
 import ./rows { Flags }
 import ./trace
@@ -20,11 +21,15 @@ table class_of(kind: Kind) -> Class? {
   :hang         => :hang
 }
 
-pub data Listing { decoder: Decoder, catalog: Catalog }
+pub data Listing { decoder: Decoder, catalog: Catalog, fired_rows: List<Set<Int>> }
 
 pub fn Listing.new(take decoder: Decoder) -> Listing {
   catalog = Catalog.new(decoder.rows, decoder.names)
-  Listing { decoder, catalog }
+  fired_rows = List.filled_by(
+    256,
+    opcode => lineage.fired_rows(decoder.rows, u8(opcode), catalog.behaviors[opcode]),
+  )
+  Listing { decoder, catalog, fired_rows }
 }
 
 // Lists the unassigned opcodes, or just those of one class.
@@ -67,16 +72,31 @@ fn Listing.heading(self, opcode: u8) -> Text {
   match @catalog.kinds[opcode] {
     :documented => "documented as {@name(opcode)}"
     :duplicate(original) => {
-      "duplicate of {@name(original)} ({hex.byte(original)}), {compare_timing(behavior, @catalog.behaviors[original])}"
+      "duplicate of {@cite(original)}, {compare_timing(behavior, @catalog.behaviors[original])}"
     }
-    :hybrid => "hybrid"
+    :hybrid => {
+      twin =
+        @catalog.earlier_twin(opcode).map(other => ", with the same effect as {hex.byte(other)}")
+      "hybrid{@parentage(opcode)}{twin else ""}"
+    }
     :hang => {
       hanging =
         behavior.cases.filter(case => case.schedule.ending is :hangs(_)).map(case => case.flags)
-      "hang{condition(hanging).map(words => " if {words}") else ""}"
+      "hang{condition(hanging).map(words => " if {words}") else ""}{@parentage(opcode)}"
     }
   }
 }
+
+fn Listing.parentage(self, opcode: u8) -> Text {
+  parents = lineage.parents(@fired_rows, @decoder.names.keys(), opcode)
+  if parents.is_empty() {
+    ""
+  } else {
+    ", from rows of {parents.map(parent => @cite(parent)).join(" + ")}"
+  }
+}
+
+fn Listing.cite(self, opcode: u8) -> Text { "{@name(opcode)} ({hex.byte(opcode)})" }
 
 fn Listing.name(self, opcode: u8) -> Str {
   @decoder.names.get(opcode) else panic("it's documented")

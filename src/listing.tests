@@ -18,12 +18,23 @@ test "a duplicate's entry names its original, and compares their timing" {
 
 test "an opcode that only sometimes hangs has both ways listed" {
   expect entry_lines(0x3d) == [
-    "3D  hang if Z=1",
+    "3D  hang if Z=1, from rows of JZ n (11) + RET (34) + CALL n (38)",
     "    if Z=0, 2 steps, 2 bytes: no effect",
     "      T1  [PC] -> W; PC+1 -> PC; T0 & T3 & T5 = T0 -> next",
     "    if Z=1, repeats T1 for ever",
     "      T1  [PC] -> W; PC+1 -> PC; T3 & T5 = T1 -> next",
   ]
+}
+
+test "a hybrid's entry names the opcodes that it mixes" {
+  expect entry_lines(0x8e) == [
+    "8E  hybrid, from rows of LD A,n (86) + LD X,n (8A)",
+    "    3 steps, 2 bytes: A = X = n; Z = (new A == 0)",
+    "      T1  [PC] -> W; PC+1 -> PC; T6 -> next",
+    "      T6  W -> A, X, Z; T0 -> next",
+  ]
+  expect entry_lines(0x69)[0] == "69  hybrid, from rows of DEC A (49) + TEST A (61)"
+  expect entry_lines(0x8f)[0].ends_with(", with the same effect as 8C")
 }
 
 test "conditions are written briefly" {
