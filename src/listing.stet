@@ -8,6 +8,8 @@ import ./rows { Flags }
 import ./trace
 import ./transfers
 
+const cell_width = 5
+
 pub table Class | plural: Str {
   duplicate     | "duplicates"
   hybrid        | "hybrids"
@@ -41,6 +43,41 @@ pub fn Listing.unassigned(self, only: Class?) -> Text {
   }
 
   "{text}{@totals()}"
+}
+
+// One opcode's entry, whether or not it's documented, and the rows that it fires.
+pub fn Listing.explain(self, opcode: u8) -> Text {
+  fired = @fired_rows[opcode].keys().sorted_by(at => (@decoder.rows[at].step, at))
+  var text =
+    "{@entry(opcode)}\n{opcode.to_radix(2, 8)} fires {fired.size.with_noun("row", "rows")}\n"
+  for at in fired {
+    origin = @decoder.origins[at]
+    text.add("    line {"{origin.line_number}".pad_start(3)}:  {origin.text}\n")
+  }
+
+  text
+}
+
+// All 256 opcodes in a grid, with the high digit down the side.
+pub fn Listing.map(self) -> Text {
+  var text = "  "
+  for low in 0..16 {
+    text.add("x{low.hex(1).upper_ascii()}".pad_start(cell_width))
+  }
+
+  for opcode, kind in @catalog.kinds {
+    if opcode % 16 == 0 { text.add("\n{(opcode / 16).hex(1).upper_ascii()}x") }
+    cell: Text = match kind {
+      :documented => @name(u8(opcode)).cut(' ').0.first_bytes(cell_width - 1)
+      :duplicate(original) => "={hex.byte(original)}"
+      :hybrid => "*"
+      :hang => "!!"
+    }
+
+    text.add(cell.pad_start(cell_width))
+  }
+
+  "{text}\n\n=NN duplicate of NN   * hybrid   !! hang\n{@totals()}"
 }
 
 fn Listing.totals(self) -> Text {

@@ -20,7 +20,9 @@ type Command =
   | run(program: cli.FileOrDash, RunOptions)  // run a program that's written as hex bytes
   // list the unassigned opcodes, with their effects, transfers and timing
   | catalog(CatalogOptions)
-  | rows  // print the Thrift-8's decoder, to read or to edit
+  | explain(opcode: Text)  // describe one opcode, such as 8E, and quote the rows that it fires
+  | map                    // draw all 256 opcodes as a grid
+  | rows                   // print the Thrift-8's decoder, to read or to edit
 
 data RunOptions {
   binary: Bool,   // read the program as raw bytes
@@ -113,6 +115,11 @@ fn perform(options: Options) -> u8 {
   match options.command {
     :run(file, run) => return run_program(decoder, read_program(file, run.binary), run)
     :catalog(catalog) => write(Listing.new(decoder).unassigned(catalog.only))
+    :explain(digits) => {
+      opcode = hex.parse_byte(digits) else fail bad_input("an opcode is two hex digits, such as 8E")
+      write(Listing.new(decoder).explain(opcode))
+    }
+    :map => write(Listing.new(decoder).map())
     :rows => write(thrift8.text())
   }
 
