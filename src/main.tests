@@ -2,6 +2,7 @@
 import server/scenarios { CommandResult, run_command, start_command, write_file }
 
 const hello: [u8] = embed "../examples/hello.hex"
+const count_bits: [u8] = embed "../examples/count-bits.hex"
 
 fn with_tool(scene: fn()) { scenarios.run(main, autostart: false, files: [], scene) }
 
@@ -21,6 +22,13 @@ test "a program prints, halts and reports its registers" with scenarios {
     expect run_command("run --binary raw").stdout == "k"
     expect run_command("run -", input: "").stderr
       .starts_with("halted at 00 after 1 instruction and 2 steps")
+  })
+}
+
+test "a program can use an accident" with scenarios {
+  with_tool(() => {
+    write_file("count", count_bits)
+    expect run_command("run count").stdout == "6\n"
   })
 }
 

@@ -26,5 +26,12 @@ expect_text err 'halted at 0A after 33,686,017 instructions'
 # An endless program's output arrives while it runs.
 [ "$(echo '86 79 01 10 02' | "$PROGRAM" run - | head -c 3)" = yyy ]
 
+# A decoder with each row repeated 500 times, which is some 50,000 rows, has the same map.
+"$PROGRAM" rows | awk '/^[01x]/ { for (i = 1; i < 500; i++) print } { print }' > large.rows
+expect_exit 0 "$PROGRAM" --decoder large.rows catalog
+expect_text out '24 duplicates, 134 hybrids, 20 hangs'
+expect_exit 0 "$PROGRAM" --decoder large.rows map
+"$PROGRAM" map | diff - out
+
 expect_exit 0 "$PROGRAM" --help
 expect_text out usage
