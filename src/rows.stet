@@ -16,6 +16,13 @@ pub data Pattern { mask: u8, bits: u8, zero: Bool? = none, carry: Bool? = none }
 pub data Row { pattern: Pattern, step: Step, wires: Wires }
 
 pub fn Pattern.matches(self, instruction: Instruction) -> Bool {
+  claim result
+    == ((every bit in 0..8 {
+      (@mask >> bit) & 1 == 0 or (@bits >> bit) & 1 == (instruction.opcode >> bit) & 1
+    })
+      and (@zero is none or @zero == instruction.flags.zero)
+      and (@carry is none or @carry == instruction.flags.carry))
+
   (instruction.opcode ^ @bits) & @mask == 0
     and @zero != some(not instruction.flags.zero)
     and @carry != some(not instruction.flags.carry)

@@ -62,6 +62,8 @@ spec fn step_after(rows: [Row], instruction: Instruction, ticks: Int) -> Step {
 }
 
 pub fn schedule(rows: [Row], instruction: Instruction) -> Schedule {
+  claim terminates
+
   // The pulses are the steps that the counter goes through, each with its rows' wires.
   claim every tick, pulse in result.pulses {
     pulse.step == step_after(rows, instruction, tick)
@@ -79,6 +81,8 @@ pub fn schedule(rows: [Row], instruction: Instruction) -> Schedule {
 
   var pulses = List<Pulse>(), step = first_step
   loop {
+    decreases 8 - pulses.size
+    invariant pulses.all_distinct(pulse => Int(pulse.step))
     invariant step != fetch_step and step == step_after(rows, instruction, pulses.size)
     invariant every tick, pulse in pulses {
       pulse.step == step_after(rows, instruction, tick)
@@ -86,6 +90,7 @@ pub fn schedule(rows: [Row], instruction: Instruction) -> Schedule {
         and pulse.on == control_word(rows, instruction, pulse.step)
     }
 
+    proof pigeonhole_in_range(pulses, pulse => Int(pulse.step), 1, 8)
     if pulses.any(pulse => pulse.step == step) { return Schedule { pulses, ending: :hangs(step) } }
     on = control_word(rows, instruction, step)
     pulses.push(Pulse { step, on })
