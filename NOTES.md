@@ -15,3 +15,17 @@
    every unassigned opcode that does so is called one.
 5. An opcode is called a duplicate only if it always does what the documented one does.
 6. The catalog lists every unassigned opcode once, and what it says is what happens in a run.
+
+## Other rules that a user would notice
+- Rows see the flags as they were at the fetch, so an instruction can't change its own steps.
+- A bus with no source is all ones. With no source for the next step, the counter counts up, and
+  goes from T7 to the fetch.
+- If PC or S is loaded and stepped at once, it takes the AND, as a bus does.
+- Each fetch sets W to FF, so what an opcode leaves in W is no part of its effect.
+- Stopping the clock is a halt and never a hang. Nor is a program that loops, since it fetches.
+- A run takes each of a hang's steps once, and stops where the first would repeat.
+- An unassigned opcode that hangs is a hang, even if a documented one hangs in the same way.
+- A hybrid with the same effect as an earlier hybrid stays a hybrid, and its entry names that one.
+- Effects are compared on the same memory, so an opcode that reads its own byte can still be a
+  duplicate.
+- "From rows of" names a few documented opcodes that share the rows. Others may share them too.
