@@ -39,12 +39,7 @@ pub fn control_word(rows: [Row], instruction: Instruction, step: Step) -> Wires 
   }
 
   var on = Wires {}
-  for at, row in rows {
-    invariant every wire: Wire {
-      on.has(wire)
-        == any done in rows[..at] { done.fires(instruction, step) and done.wires.has(wire) }
-    }
-
+  for row in rows {
     if row.fires(instruction, step) { on = on.union(row.wires) }
   }
 

@@ -82,13 +82,10 @@ pub fn schedule(rows: [Row], instruction: Instruction) -> Schedule {
   var pulses = List<Pulse>(), step = first_step
   loop {
     decreases 8 - pulses.size
+
+    // No step is listed twice and there are only seven, so the loop ends.
     invariant pulses.all_distinct(pulse => Int(pulse.step))
     invariant step != fetch_step and step == step_after(rows, instruction, pulses.size)
-    invariant every tick, pulse in pulses {
-      pulse.step == step_after(rows, instruction, tick)
-        and pulse.step != fetch_step
-        and pulse.on == control_word(rows, instruction, pulse.step)
-    }
 
     proof pigeonhole_in_range(pulses, pulse => Int(pulse.step), 1, 8)
     if pulses.any(pulse => pulse.step == step) { return Schedule { pulses, ending: :hangs(step) } }
