@@ -79,6 +79,12 @@ pub fn schedule(rows: [Row], instruction: Instruction) -> Schedule {
     step_after(rows, instruction, result.pulses.size) == fetch_step
   }
 
+  // It halts exactly when one of its steps stops the clock, whatever is on the `next` bus then.
+  claim (result.ending is :halts) == any pulse in result.pulses { pulse.on.has(:halt) }
+
+  // No step is listed twice, so a hang is cut off just where the first would repeat.
+  claim result.pulses.all_distinct(pulse => Int(pulse.step))
+
   var pulses = List<Pulse>(), step = first_step
   loop {
     decreases 8 - pulses.size

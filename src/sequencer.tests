@@ -31,3 +31,8 @@ test "a jump backward isn't a hang unless it repeats a step" {
 test "stopping the clock isn't a hang, even in a loop" {
   expect steps_with([(2, :go_to_t1), (2, :halt)]) == ([1, 2], :halts)
 }
+
+test "a step that both stops the clock and asks for the fetch is a halt" {
+  expect steps_with([(1, :go_to_t0), (1, :halt)]) == ([1], :halts)
+  expect steps_with([(7, :halt)]) == ([1, 2, 3, 4, 5, 6, 7], :halts)
+}
