@@ -1,7 +1,8 @@
 // Sorts the unassigned opcodes into duplicates, hybrids and hangs.
 import ./effects { Effect, effect_of }
+import ./emulator { Rom }
 import ./formulas { Formulas }
-import ./rows { Flags, Instruction, Row }
+import ./rows { Flags, Instruction, Row, are_same_rows }
 import ./sequencer { Schedule, schedule }
 
 const all_flags: [Flags; 4] = [
@@ -36,23 +37,50 @@ pub fn Catalog.new(rows: [Row], names: Map<u8, Text>) -> Catalog {
     (result.kinds[opcode] is :hang) == (not names.has(opcode) and can_hang(rows, opcode))
   }
 
+  from_rom(Rom.new(rows), names)
+}
+
+// Shuffling the rows changes no opcode's class, original, steps or effect.
+pub proof fn order_keeps_the_catalog(rows: [Row], shuffled: [Row], names: Map<u8, Text>) {
+  require are_same_rows(rows, shuffled)
+  claim if Catalog.new(rows, names) returns one {
+    if Catalog.new(shuffled, names) returns other { identical(one, other) }
+  }
+
+  emulator.order_keeps_the_rom(rows, shuffled)
+}
+
+// The catalog reads the same table of steps as a run does.
+fn from_rom(rom: Rom, names: Map<u8, Text>) -> Catalog {
+  claim result.kinds.size == 256
+  claim every opcode: u8 { (result.kinds[opcode] is :documented) == names.has(opcode) }
+  claim every opcode: u8 {
+    (result.kinds[opcode] is :hang) == (not names.has(opcode) and hangs_in(rom, opcode))
+  }
+
   var formulas = Formulas.new(), behaviors = List<Behavior>()
-  for opcode in 0..256 { behaviors.push(behavior_of(edit formulas, rows, u8(opcode))) }
+  for opcode in 0..256 { behaviors.push(behavior_of(edit formulas, rom, u8(opcode))) }
   kinds = List.filled_by(256, opcode => kind_of(behaviors, names, u8(opcode)))
   Catalog { formulas, behaviors, kinds }
 }
 
-fn behavior_of(edit formulas: Formulas, rows: [Row], opcode: u8) -> Behavior {
-  claim result.hangs() == can_hang(rows, opcode)
+spec fn hangs_in(rom: Rom, opcode: u8) -> Bool {
+  any flags: Flags {
+    rom.schedule(Instruction { opcode, flags }).ending is :hangs(_)
+  }
+}
+
+fn behavior_of(edit formulas: Formulas, rom: Rom, opcode: u8) -> Behavior {
+  claim result.hangs() == hangs_in(rom, opcode)
 
   var cases = List<Case>()
   for at, flags in all_flags {
     invariant cases.size == at
     invariant every i in 0..at {
-      cases[i].schedule.ending == schedule(rows, Instruction { opcode, flags: all_flags[i] }).ending
+      cases[i].schedule.ending == rom.schedule(Instruction { opcode, flags: all_flags[i] }).ending
     }
 
-    steps = schedule(rows, Instruction { opcode, flags })
+    steps = rom.schedule(Instruction { opcode, flags })
     effect = effect_of(edit formulas, steps)
     cases.push(Case { flags, schedule: steps, effect })
   }

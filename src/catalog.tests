@@ -1,6 +1,5 @@
 import random
 import ./decoder { Decoder }
-import ./emulator { Rom }
 import ./model { Model }
 import ./thrift8
 

@@ -1,7 +1,7 @@
 // Runs programs. This module is given rows and never names, so it can't tell a documented opcode
 // from an accident.
 import ./datapath { Buses, Machine, Registers, memory_size, undriven }
-import ./rows { Flags, Instruction, Row }
+import ./rows { Flags, Instruction, Row, are_same_rows }
 import ./sequencer { Ending, Pulse, Schedule }
 
 const instruction_count = 256 * 4
@@ -26,6 +26,19 @@ pub inline fn Rom.schedule(self, instruction: Instruction) -> read Schedule {
 
 fn in_slot(slot: Int) -> Instruction {
   Instruction { opcode: u8(slot / 4), flags: Flags { zero: slot % 4 >= 2, carry: slot % 2 == 1 } }
+}
+
+// Shuffling the rows leaves the table as it was, and a run sees nothing else of them.
+pub proof fn order_keeps_the_rom(rows: [Row], shuffled: [Row]) {
+  require are_same_rows(rows, shuffled)
+  claim Rom.new(rows) == Rom.new(shuffled)
+
+  prove every slot in 0..instruction_count {
+    Rom.new(rows).schedules[slot] == Rom.new(shuffled).schedules[slot]
+  } by {
+    sequencer.order_keeps_the_steps(rows, shuffled, in_slot(slot))
+    prove Rom.new(rows).schedule(in_slot(slot)) == Rom.new(shuffled).schedule(in_slot(slot))
+  }
 }
 
 pub data Fetch { address: u8, instruction: Instruction }

@@ -1,4 +1,5 @@
 // The decoder is a list of rows. A row that matches turns its wires on, and nothing turns one off.
+import lemmas
 import ./wires { Wire, Wires }
 
 // T0 is the fetch, which is the same for every opcode. Rows belong to T1 through T7.
@@ -33,9 +34,18 @@ pub fn Row.fires(self, instruction: Instruction, step: Step) -> Bool {
 }
 
 pub fn control_word(rows: [Row], instruction: Instruction, step: Step) -> Wires {
-  // A wire is on exactly when some row that fires names it.
+  // A wire is on exactly when it's named by a row that matches at this step.
   claim every wire: Wire {
-    result.has(wire) == any row in rows { row.fires(instruction, step) and row.wires.has(wire) }
+    result.has(wire) == any row in rows {
+      row.step == step and row.pattern.matches(instruction) and row.wires.has(wire)
+    }
+  }
+
+  // So is each bit that no wire uses, which leaves the order no way to show in the word.
+  claim every bit in 0..64 {
+    has_bit(result.bits, bit) == any row in rows {
+      row.fires(instruction, step) and has_bit(row.wires.bits, bit)
+    }
   }
 
   var on = Wires {}
@@ -46,6 +56,11 @@ pub fn control_word(rows: [Row], instruction: Instruction, step: Step) -> Wires 
   on
 }
 
+// One list is the other shuffled, perhaps with some rows repeated.
+pub spec fn are_same_rows(rows: [Row], shuffled: [Row]) -> Bool {
+  (every row in rows { shuffled.has(row) }) and every row in shuffled { rows.has(row) }
+}
+
 // Shuffling the rows, or repeating some, turns no wire on or off.
 pub proof fn row_order_is_ignored(
   rows: [Row],
@@ -53,10 +68,11 @@ pub proof fn row_order_is_ignored(
   instruction: Instruction,
   step: Step,
 ) {
-  require every row in rows { shuffled.has(row) }
-  require every row in shuffled { rows.has(row) }
-  claim every wire: Wire {
-    control_word(rows, instruction, step).has(wire)
-      == control_word(shuffled, instruction, step).has(wire)
-  }
+  require are_same_rows(rows, shuffled)
+  claim control_word(rows, instruction, step) == control_word(shuffled, instruction, step)
+
+  lemmas.same_bits_are_equal(
+    control_word(rows, instruction, step).bits,
+    control_word(shuffled, instruction, step).bits,
+  )
 }

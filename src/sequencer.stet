@@ -4,7 +4,7 @@
 // The rows see only the latched opcode and flags, so the next step depends on nothing but the
 // current one. An instruction that comes to a step twice therefore repeats for ever, and no time
 // limit is needed to recognize a hang.
-import ./rows { Instruction, Row, Step, control_word }
+import ./rows { Instruction, Row, Step, are_same_rows, control_word, row_order_is_ignored }
 import ./wires { Wire, Wires }
 
 pub const fetch_step: Step = 0
@@ -125,4 +125,35 @@ pub proof fn a_hang_never_ends(rows: [Row], instruction: Instruction, ticks: Int
       }
     }
   }
+}
+
+// Shuffling the rows changes none of an instruction's steps, nor how it ends.
+pub proof fn order_keeps_the_steps(rows: [Row], shuffled: [Row], instruction: Instruction) {
+  require are_same_rows(rows, shuffled)
+  claim schedule(rows, instruction) == schedule(shuffled, instruction)
+
+  spec one = schedule(rows, instruction).pulses
+  spec other = schedule(shuffled, instruction).pulses
+  prove every step: Step {
+    control_word(rows, instruction, step) == control_word(shuffled, instruction, step)
+  } by {
+    row_order_is_ignored(rows, shuffled, instruction, step)
+  }
+
+  prove every ticks in 0..=one.size + other.size {
+    step_after(rows, instruction, ticks) == step_after(shuffled, instruction, ticks)
+  }
+
+  // If one list were longer, its next pulse would be the fetch or a repeat.
+  prove if one.size < other.size {
+    other[one.size].step == step_after(rows, instruction, one.size)
+  }
+
+  prove if other.size < one.size {
+    one[other.size].step == step_after(rows, instruction, other.size)
+  }
+
+  prove every tick in 0..min(one.size, other.size) { one[tick] == other[tick] }
+  prove one.size == other.size
+  prove one == other
 }

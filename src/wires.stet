@@ -51,6 +51,8 @@ pub table Wire    | source: Str  | destination: Str {
 pub data Wires { bits: u64 = 0 }
 
 pub fn Wires.of(wires: [Wire]) -> Wires {
+  claim every wire: Wire { result.has(wire) == wires.has(wire) }
+
   var bits: u64 = 0
   for wire in wires { bits |= u64(1) << Int(wire) }
   Wires { bits }
