@@ -74,6 +74,26 @@ const arithmetic =
 
 // The output port isn't part of the machine, so the caller sends the result there.
 pub inline fn Machine.latch(edit self, on: Wires, buses: Buses) {
+  claim is_loaded(on, buses, "A", old @registers.a, @registers.a) by bits
+  claim is_loaded(on, buses, "X", old @registers.x, @registers.x) by bits
+  claim is_loaded(on, buses, "W", old @registers.w, @registers.w) by bits
+  claim is_loaded(on, buses, "S", old @registers.s, @registers.s) by bits
+  claim is_loaded(on, buses, "PC", old @registers.pc, @registers.pc) by bits
+  claim @registers.flags.zero
+    == if on.has(:load_zero) { buses.result == 0 } else { old @registers.flags.zero }
+  claim @registers.flags.carry
+    == if on.has(:load_carry) { buses.carry } else { old @registers.flags.carry }
+
+  // A store changes one byte, and nothing else changes any.
+  claim every address: u8 {
+    @memory[address]
+      == if on.has(:store) and address == buses.addr {
+        buses.result
+      } else {
+        (old @memory)[address]
+      }
+  }
+
   value = buses.result
   if on.has(:store) { @memory[buses.addr] = value }
 
@@ -138,5 +158,27 @@ spec fn carry_from(buses: Buses, wire: Wire) -> Bool {
     :shift_left => is_set(buses.right, 7)
     :shift_right => is_set(buses.right, 0)
     else => true
+  }
+}
+
+// A register with any source takes their AND, as a bus does. With none, it keeps its value.
+spec fn is_loaded(on: Wires, buses: Buses, register: Str, before: u8, after: u8) -> Bool {
+  if any wire: Wire { on.has(wire) and wire.destination == register } {
+    every bit in 0..8 {
+      is_set(after, bit) == every wire: Wire {
+        not on.has(wire) or wire.destination != register or is_set(offer(before, buses, wire), bit)
+      }
+    }
+  } else {
+    after == before
+  }
+}
+
+// What a wire into a register offers.
+spec fn offer(before: u8, buses: Buses, wire: Wire) -> u8 {
+  match wire {
+    :pc_up | :s_up => before +% 1
+    :s_down => before -% 1
+    else => buses.result
   }
 }
