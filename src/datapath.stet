@@ -116,6 +116,13 @@ pub inline fn Machine.latch(edit self, on: Wires, buses: Buses) {
   }
 }
 
+// The machine one tick later.
+pub spec fn ticked(machine: Machine, on: Wires) -> Machine {
+  var next = machine
+  next.latch(on, machine.settle(on))
+  next
+}
+
 // A bit of a bus is set exactly when it's set in every source whose wire to that bus is on.
 spec fn carries_and(machine: Machine, on: Wires, buses: Buses, bus: Str, value: u8) -> Bool {
   every bit in 0..8 {

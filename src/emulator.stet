@@ -1,6 +1,6 @@
 // Runs programs. This module is given rows and never names, so it can't tell a documented opcode
 // from an accident.
-import ./datapath { Buses, Machine, Registers, memory_size, undriven }
+import ./datapath { Buses, Machine, Registers, memory_size, ticked, undriven }
 import ./rows { Flags, Instruction, Row, are_same_rows }
 import ./sequencer { Ending, Pulse, Schedule }
 
@@ -65,7 +65,23 @@ pub fn Emulator.new(program: Program) -> Emulator {
 // Runs up to `count` instructions, and returns how the last one ended. A hang is run until a step
 // is about to repeat.
 pub inline fn Emulator.run(edit self, rom: Rom, count: Int, watch: fn(Event)) -> Ending {
-  for _ in 0..count {
+  spec start = old @machine
+
+  // Each instruction takes the table's steps for the byte at PC, and they're all counted.
+  claim @machine == after_instructions(start, rom, @instructions - old @instructions)
+  claim @steps == old @steps + steps_taken(start, rom, @instructions - old @instructions)
+
+  // The run goes on until an instruction halts or hangs, or until its count.
+  claim if count > 0 {
+    is_run(start, rom, count, @instructions - old @instructions, result)
+  }
+
+  for at in 0..count {
+    invariant @instructions == old @instructions + at
+    invariant @machine == after_instructions(start, rom, at)
+    invariant @steps == old @steps + steps_taken(start, rom, at)
+    invariant every n in 0..at { nth_schedule(start, rom, n).ending is :fetches }
+
     address = @machine.registers.pc
     instruction = Instruction { opcode: @machine.memory[address], flags: @machine.registers.flags }
     @last_fetch = Fetch { address, instruction }
@@ -83,13 +99,55 @@ pub inline fn Emulator.run(edit self, rom: Rom, count: Int, watch: fn(Event)) ->
 
 // Carries out the instruction at PC, whose opcode has been read.
 pub inline fn execute(edit machine: Machine, schedule: Schedule, watch: fn(Pulse, Buses)) {
+  claim machine == after_pulses(old machine, schedule.pulses)
+
   machine.registers.pc = machine.registers.pc +% 1
 
   // Resetting W keeps an instruction from depending on what the last one left there.
   machine.registers.w = undriven
-  for pulse in schedule.pulses {
+  for at, pulse in schedule.pulses {
+    invariant machine == after_pulses(old machine, schedule.pulses[..at])
+
     buses = machine.settle(pulse.on)
     machine.latch(pulse.on, buses)
     watch(pulse, buses)
   }
+}
+
+// The machine after a fetch and then these ticks.
+pub spec fn after_pulses(machine: Machine, pulses: [Pulse]) -> Machine {
+  last = pulses.last() else {
+    registers = Registers { ..machine.registers, pc: machine.registers.pc +% 1, w: 0xff }
+    return Machine { ..machine, registers }
+  }
+
+  ticked(after_pulses(machine, pulses[..pulses.size - 1]), last.on)
+}
+
+spec fn after_instructions(machine: Machine, rom: Rom, count: Int) -> Machine {
+  if count <= 0 { return machine }
+  before = after_instructions(machine, rom, count - 1)
+  after_pulses(before, schedule_at_pc(before, rom).pulses)
+}
+
+spec fn schedule_at_pc(machine: Machine, rom: Rom) -> Schedule {
+  Registers { pc, flags, .. } = machine.registers
+  rom.schedule(Instruction { opcode: machine.memory[pc], flags })
+}
+
+// The first instruction is number 0.
+spec fn nth_schedule(machine: Machine, rom: Rom, n: Int) -> Schedule {
+  schedule_at_pc(after_instructions(machine, rom, n), rom)
+}
+
+spec fn steps_taken(machine: Machine, rom: Rom, count: Int) -> Int {
+  if count <= 0 { return 0 }
+  steps_taken(machine, rom, count - 1) + 1 + nth_schedule(machine, rom, count - 1).pulses.size
+}
+
+spec fn is_run(machine: Machine, rom: Rom, count: Int, done: Int, ending: Ending) -> Bool {
+  1 <= done <= count
+    and (every n in 0..done - 1 { nth_schedule(machine, rom, n).ending is :fetches })
+    and ending == nth_schedule(machine, rom, done - 1).ending
+    and (done == count or ending is not :fetches)
 }
