@@ -42,6 +42,34 @@ test "an opcode that repeats its steps is a hang" with scenarios {
   })
 }
 
+test "the steps that lead into a hang's loop aren't said to repeat" with scenarios {
+  with_tool(() => {
+    write_file(
+      "late",
+      """
+        xxxxxxxx xx T1 T6 -> next
+        xxxxxxxx xx T6 A -> right
+        xxxxxxxx xx T6 right+1 -> result -> A
+        xxxxxxxx xx T7 T3 -> next
+        xxxxxxxx xx T3 T7 -> next
+        """,
+    )
+    expect run_command("-d late run -", input: "") == CommandResult {
+      exit_code: 1,
+      stderr: "opcode 00 at 00 hung, repeating T7 T3, after 1 instruction and 5 steps\nA=01 X=00 S=00 PC=01 Z=0 C=0\n",
+    }
+
+    expect run_command("-d late catalog").stdout.lines()[..6] == [
+      "00  hang",
+      "    repeats T7 T3 for ever",
+      "      T1  T6 -> next",
+      "      T6  A+1 -> A",
+      "      T7  T3 -> next",
+      "      T3  T7 -> next",
+    ]
+  })
+}
+
 test "a program that jumps to itself keeps fetching, so it isn't a hang" with scenarios {
   with_tool(() => {
     expect run_command("run - --limit 20001", input: "10 00") == CommandResult {

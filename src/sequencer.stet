@@ -127,6 +127,34 @@ pub proof fn a_hang_never_ends(rows: [Row], instruction: Instruction, ticks: Int
   }
 }
 
+// Where a hang's loop begins. The pulses before that one only lead into it.
+pub fn Schedule.loop_start(self) -> Int {
+  :hangs(again) = @ending else panic("only a hang repeats")
+  @pulses.find_where(pulse => pulse.step == again) else panic("a hang has been there")
+}
+
+// From that pulse on, the counter goes round the rest of the pulses, in order and for ever.
+pub proof fn a_hang_goes_round_its_loop(rows: [Row], instruction: Instruction, ticks: Int) {
+  spec hang = schedule(rows, instruction)
+
+  require hang.ending is :hangs(_) and ticks >= 0
+
+  claim step_after(rows, instruction, hang.loop_start() + ticks)
+    == hang.pulses[hang.loop_start() + ticks % (hang.pulses.size - hang.loop_start())].step
+
+  spec start = hang.loop_start()
+  spec size = hang.pulses.size - start
+  if ticks > 0 {
+    a_hang_goes_round_its_loop(rows, instruction, ticks - 1)
+    spec before = (ticks - 1) % size
+    prove ticks % size == if before + 1 == size { 0 } else { before + 1 }
+    prove step_after(rows, instruction, start + ticks - 1)
+      == step_after(rows, instruction, start + before)
+    prove step_after(rows, instruction, start + ticks)
+      == step_after(rows, instruction, start + before + 1)
+  }
+}
+
 // Shuffling the rows changes none of an instruction's steps, nor how it ends.
 pub proof fn order_keeps_the_steps(rows: [Row], shuffled: [Row], instruction: Instruction) {
   require are_same_rows(rows, shuffled)

@@ -35,10 +35,7 @@ pub fn line(event: Event, names: Map<u8, Text>) -> Text {
 
 // Names the steps that a hang repeats, as in "T2 T3".
 pub fn repeated_steps(schedule: Schedule) -> Text {
-  :hangs(again) = schedule.ending else panic("only a hang repeats")
-  start =
-    schedule.pulses.find_where(pulse => pulse.step == again) else panic("a hang has been there")
-  schedule.pulses[start..].map(pulse => "T{pulse.step}").join(" ")
+  schedule.pulses[schedule.loop_start()..].map(pulse => "T{pulse.step}").join(" ")
 }
 
 // Says why the run stopped, and what it left in the registers.
