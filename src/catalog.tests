@@ -1,6 +1,7 @@
 import random
+import ./datapath { Machine }
 import ./decoder { Decoder }
-import ./model { Model }
+import ./model { Fate, Model }
 import ./thrift8
 
 fn kinds_of(text: Str) -> List<Kind> {
@@ -30,6 +31,71 @@ test "an opcode that's like a documented hang is still a hang" {
 test "one value of the flags is enough to spoil a duplicate" {
   expect kinds_of("name 00 NOP\nxxxxxxx1 11 T1 result -> A")[1] == :hybrid
   expect kinds_of("name 00 NOP\nxxxxxxx1 x1 T1 carry -> C")[1] == :duplicate(0)
+}
+
+// All that a later instruction or the user could see, after the model has run this opcode.
+fn seen_after(rows: [Row], opcode: u8, before: Machine) -> (Fate, Machine, List<u8>) {
+  var slow = Model { machine: before }
+  fate = slow.execute(rows, opcode)
+  slow.machine.registers.w = 0
+  (fate, slow.machine, slow.output)
+}
+
+// Each value of the flags has two bits of the opcode. One loads the flag, and one picks its value.
+test "loading a flag is like doing nothing just when it already had that value" {
+  load = each("result -> Z", "carry -> C")
+  decoder = Decoder.parse("""
+    name 00 NOP
+    xxxxxxx1 00 T1 {load}
+    xxxxxx1x 00 T1 left-right -> result
+    xxxxx1xx 01 T1 {load}
+    xxxx1xxx 01 T1 left-right -> result
+    xxx1xxxx 10 T1 {load}
+    xx1xxxxx 10 T1 left-right -> result
+    x1xxxxxx 11 T1 {load}
+    1xxxxxxx 11 T1 left-right -> result
+    """)
+  kinds = Catalog.new(decoder.rows, decoder.names).kinds
+  for opcode in 1..256 {
+    does_nothing = all_flags.all(flags => {
+      var before = Machine {}
+      before.registers.flags = flags
+      seen_after(decoder.rows, u8(opcode), before) == seen_after(decoder.rows, 0, before)
+    })
+
+    expect (opcode, kinds[opcode] == :duplicate(0)) == (opcode, does_nothing)
+  }
+}
+
+// Returns how many of the duplicates take other steps than their originals.
+fn check_duplicates(edit rng: random.Rng, rows: [Row], names: Map<u8, Text>) -> Int {
+  catalog = Catalog.new(rows, names)
+  var with_other_steps = 0
+  for opcode, kind in catalog.kinds {
+    :duplicate(original) = kind else continue
+    expect names.has(original)
+    for flags in all_flags {
+      var before = model.random_machine(edit rng)
+      before.registers.flags = flags
+      expect seen_after(rows, u8(opcode), before) == seen_after(rows, original, before)
+    }
+
+    if catalog.behaviors[opcode] != catalog.behaviors[original] { with_other_steps += 1 }
+  }
+
+  with_other_steps
+}
+
+test "a duplicate does what its original does on the model, under any rows" {
+  var rng = random.new(1), with_other_steps = 0
+  for attempts in 10..100 by 2 {
+    rows = model.random_rows(edit rng, attempts)
+    names = Map.of(List.filled_by(60, _ => u8(rng.below(256))), opcode => (opcode, "OP {opcode}"))
+    with_other_steps += check_duplicates(edit rng, rows, names)
+  }
+
+  // They weren't all of the easy sort, which fire the very same rows.
+  expect with_other_steps > 1000
 }
 
 test "a hang is what the model is still running after 30 steps, under any rows" {

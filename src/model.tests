@@ -120,10 +120,10 @@ pub fn random_machine(edit rng: random.Rng) -> Machine {
 }
 
 // The patterns are loose, so that many rows overlap. Few rows jump or halt, so that most
-// instructions take several steps.
-pub fn random_rows(edit rng: random.Rng) -> List<Row> {
+// instructions take several steps. Each attempt adds a row at most.
+pub fn random_rows(edit rng: random.Rng, attempts: Int? = none) -> List<Row> {
   var rows = List<Row>()
-  for _ in 0..rng.below(150) {
+  for _ in 0..(attempts else rng.below(150)) {
     wire = Wire.all[rng.below(Wire.all.size)]
     if wire.destination is "next" | "clock" and rng.below(3) > 0 { continue }
     pattern = Pattern {
