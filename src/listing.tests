@@ -1,4 +1,8 @@
 import random
+import ./datapath { Machine }
+import ./model { Model }
+import ./reader
+import ./rows { Row }
 import ./thrift8
 
 fn entry_lines(opcode: u8) -> List<Text> {
@@ -62,4 +66,49 @@ test "the order of the rows makes no difference to the catalog" {
   rng.shuffle(edit lines)
   expect Listing.new(Decoder.parse(lines.join("\n"))).unassigned(none)
     == Listing.new(thrift8.load()).unassigned(none)
+}
+
+// Checks that a reader of this entry would expect what the model does.
+fn check_entry(entry: Str, rows: [Row], before: Machine) {
+  opcode = hex.parse_byte(entry[..2]) else panic("an entry begins with its opcode")
+  var actual = Model { machine: before }
+  fate = actual.execute(rows, opcode)
+  way = reader.way_for(entry, before.registers.flags)
+  expect way.outcome.starts_with("repeats ") == (fate == :hangs)
+  if fate == :hangs { return }
+
+  actual.machine.registers.w = before.registers.w
+  expect (entry, reader.follow_effect(way.outcome, before)) == (entry, (fate, actual))
+}
+
+// Reads each entry of the printed catalog, on a few random machines.
+fn check_catalog(edit rng: random.Rng, take decoder: Decoder, machines: Int) {
+  listing = Listing.new(decoder)
+  text = listing.unassigned(none)
+  entries = text.split_text("\n\n")
+  expect entries.size == 256 - listing.decoder.names.size + 1
+  for _ in 0..machines {
+    before = model.random_machine(edit rng)
+    for entry in entries[..entries.size - 1] { check_entry(entry, listing.decoder.rows, before) }
+  }
+}
+
+// The text of some random rows, with names for about a third of the opcodes.
+fn random_decoder_lines(edit rng: random.Rng) -> List<Text> {
+  var lines = model.random_rows(edit rng).map(row => model.row_text(row))
+  for opcode in 0..256 {
+    if rng.below(3) == 0 { lines.push("name {hex.byte(u8(opcode))} OP{opcode}") }
+  }
+
+  lines
+}
+
+test "the Thrift-8's catalog says what the model does" {
+  var rng = random.new(1)
+  check_catalog(edit rng, thrift8.load(), machines: 30)
+}
+
+test "the catalog of any rows says what the model does" {
+  var rng = random.new(each(0..40))
+  check_catalog(edit rng, Decoder.parse(random_decoder_lines(edit rng).join("\n")), machines: 3)
 }

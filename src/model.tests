@@ -138,3 +138,16 @@ pub fn random_rows(edit rng: random.Rng, attempts: Int? = none) -> List<Row> {
 
   rows
 }
+
+// Writes a row that has one wire, as a decoder's file would.
+pub fn row_text(row: Row) -> Text {
+  Pattern { mask, bits, zero, carry } = row.pattern
+  var text = ""
+  for bit in reverse 0..8 {
+    text.add(if (mask >> bit) & 1 == 0 { "x" } else { "{(bits >> bit) & 1}" })
+  }
+
+  flags = [zero, carry].map(flag => flag.map(value => "{Int(value)}") else "x").join("")
+  wire = Wire.all.first_where(each => row.wires.has(each)) else panic("a row has a wire")
+  "{text} {flags} T{row.step} {wire.source} -> {wire.destination}"
+}
