@@ -74,11 +74,18 @@ fn check_entry(entry: Str, rows: [Row], before: Machine) {
   var actual = Model { machine: before }
   fate = actual.execute(rows, opcode)
   way = reader.way_for(entry, before.registers.flags)
-  expect way.outcome.starts_with("repeats ") == (fate == :hangs)
-  if fate == :hangs { return }
+  (next, followed) = reader.follow_steps(way.steps, before)
+  expect (entry, followed) == (entry, actual)
+  expect (next is none) == (fate == :halts) and (next == 0) == (fate == :fetches)
 
-  actual.machine.registers.w = before.registers.w
-  expect (entry, reader.follow_effect(way.outcome, before)) == (entry, (fate, actual))
+  if next is some(again) and again != 0 {
+    taken = way.steps.map(line => line[..2])
+    start = taken.find("T{again}") else panic("a hang comes back to a step")
+    expect way.outcome == "repeats {taken[start..].join(" ")} for ever"
+  } else {
+    actual.machine.registers.w = before.registers.w
+    expect (entry, reader.follow_effect(way.outcome, before)) == (entry, (fate, actual))
+  }
 }
 
 // Reads each entry of the printed catalog, on a few random machines.

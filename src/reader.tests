@@ -20,15 +20,21 @@ fn scope_of(machine: Machine) -> Scope {
   Scope { values, machine }
 }
 
-data Formula { tokens: Deque<Text> }
+// `carry` is the AND of what the sums, differences and shifts that were read so far carried out.
+data Formula { tokens: Deque<Text>, carry: Bool = true }
 
-fn evaluate(text: Str, scope: Scope) -> u8 {
+fn evaluate(text: Str, scope: Scope) -> u8 { evaluate_with_carry(text, scope).0 }
+
+fn evaluate_with_carry(text: Str, scope: Scope) -> (u8, Bool) {
   var spaced = text.replace("new ", "new_"), formula = Formula { tokens: Deque() }
-  for symbol in ["(", ")", "[", "]", "+", "-"] { spaced = spaced.replace(symbol, " {symbol} ") }
+  for symbol in ["(", ")", "[", "]", "+", "-", "|", "^", "<<", ">>"] {
+    spaced = spaced.replace(symbol, " {symbol} ")
+  }
+
   for word in spaced.words() { formula.tokens.push_back(word) }
   value = formula.expression(scope)
   expect formula.tokens.is_empty()
-  u8(value)
+  (u8(value), formula.carry)
 }
 
 fn Formula.next(edit self) -> Text { @tokens.pop_front() else panic("the formula is cut short") }
@@ -48,6 +54,7 @@ fn Formula.expression(edit self, scope: Scope) -> Int {
 
   if (@tokens.first() else ")") is ")" | "]" { return left }
   operator = @next()
+  is_count = operator is "+" | "-" and @tokens.first() == "1"
   right = @operand(scope)
   exact = match operator {
     "+" => if @skip(">") { Int(left + right > @operand(scope)) } else { left + right }
@@ -66,6 +73,8 @@ fn Formula.expression(edit self, scope: Scope) -> Int {
     else => panic("{operator} isn't an operator")
   }
 
+  if operator is "+" | "-" | "<<" and not is_count and 0 <= exact <= 255 { @carry = false }
+  if operator == ">>" and left % 2 == 0 { @carry = false }
   exact.floor_mod(256)
 }
 
@@ -87,6 +96,7 @@ fn assign(edit state: Model, place: Str, value: u8, scope: Scope) {
     "X" => state.machine.registers.x = value
     "S" => state.machine.registers.s = value
     "PC" => state.machine.registers.pc = value
+    "W" => state.machine.registers.w = value
     "out" => state.output.push(value)
     else => {
       expect place.starts_with("[") and place.ends_with("]")
@@ -169,4 +179,50 @@ pub fn way_for(entry: Str, flags: Flags) -> Way {
 
   expect ways.size == 1
   ways[0]
+}
+
+// Follows lines such as `T1  [PC] -> W; PC+1 -> PC; T6 -> next`, from the fetch on. It returns the
+// step that comes after them, or none if the clock was stopped.
+pub fn follow_steps(lines: [Text], before: Machine) -> (Int?, Model) {
+  var state = Model { machine: before, steps: 1 + lines.size }, next: Int? = 1
+  state.machine.registers.pc = before.registers.pc +% 1
+  state.machine.registers.w = 0xff
+  for line in lines {
+    step = next else panic("{line} comes after the clock has stopped")
+    transfers = line.strip_prefix("T{step}  ") else panic("T{step} should come before {line}")
+    next = follow_transfers(edit state, transfers, step)
+  }
+
+  (next, state)
+}
+
+fn follow_transfers(edit state: Model, transfers: Str, step: Int) -> Int? {
+  var scope = scope_of(state.machine), loaded = Map<Text, u8>(), next: Int? = (step + 1) % 8
+  scope.values["W"] = state.machine.registers.w
+  for n in 0..8 { scope.values["T{n}"] = n }
+  for transfer in transfers.split_text("; ") {
+    match transfer.split_text(" -> ") {
+      ["idle"] => expect transfers == "idle"
+      ["stop the clock"] => next = none
+      [jumps, "next"] => {
+        steps = jumps.split_text(" = ").map(side => Int(evaluate(side, scope)))
+        expect steps.min() == steps.max()
+        next = steps[0]
+      }
+      [source, places] => {
+        (value, carry) = evaluate_with_carry(source, scope)
+        for place in places.split_text(", ") {
+          match place {
+            "Z" => state.machine.registers.flags.zero = value == 0
+            "C" => state.machine.registers.flags.carry = carry
+            else => loaded.get_or_insert(place, 0xff) &= value
+          }
+        }
+      }
+      else => panic("{transfer} isn't a transfer")
+    }
+  }
+
+  for place, value in loaded { assign(edit state, place, value, scope) }
+  next
 }
