@@ -1,7 +1,7 @@
 import random
 import ./datapath { Machine }
 import ./decoder { Decoder }
-import ./model { Fate, Model }
+import ./model { Model, seen_after }
 import ./thrift8
 
 fn kinds_of(text: Str) -> List<Kind> {
@@ -31,14 +31,6 @@ test "an opcode that's like a documented hang is still a hang" {
 test "one value of the flags is enough to spoil a duplicate" {
   expect kinds_of("name 00 NOP\nxxxxxxx1 11 T1 result -> A")[1] == :hybrid
   expect kinds_of("name 00 NOP\nxxxxxxx1 x1 T1 carry -> C")[1] == :duplicate(0)
-}
-
-// All that a later instruction or the user could see, after the model has run this opcode.
-fn seen_after(rows: [Row], opcode: u8, before: Machine) -> (Fate, Machine, List<u8>) {
-  var slow = Model { machine: before }
-  fate = slow.execute(rows, opcode)
-  slow.machine.registers.w = 0
-  (fate, slow.machine, slow.output)
 }
 
 // Each value of the flags has two bits of the opcode. One loads the flag, and one picks its value.

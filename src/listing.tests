@@ -1,6 +1,6 @@
 import random
 import ./datapath { Machine }
-import ./model { Model }
+import ./model { Model, seen_after }
 import ./reader
 import ./rows { Row }
 import ./thrift8
@@ -70,9 +70,8 @@ test "the order of the rows makes no difference to the catalog" {
 
 // Checks that a reader of this entry would expect what the model does.
 fn check_entry(entry: Str, rows: [Row], before: Machine) {
-  opcode = hex.parse_byte(entry[..2]) else panic("an entry begins with its opcode")
   var actual = Model { machine: before }
-  fate = actual.execute(rows, opcode)
+  fate = actual.execute(rows, opcode_in(entry))
   way = reader.way_for(entry, before.registers.flags)
   (next, followed) = reader.follow_steps(way.steps, before)
   expect (entry, followed) == (entry, actual)
@@ -88,15 +87,62 @@ fn check_entry(entry: Str, rows: [Row], before: Machine) {
   }
 }
 
+// Checks what the entry's first line says about the opcode, under each value of the flags.
+fn check_heading(entry: Str, decoder: Decoder, machine: Machine) {
+  (opcode, heading) = (opcode_in(entry), entry.cut('\n').0[4..].cut_text(", from rows").0)
+  twin = entry.cut_text("with the same effect as ").1.map(rest => opcode_in(rest))
+  original = heading.strip_prefix("duplicate of ").map(rest => opcode_in(rest.cut('(').1 else ""))
+  if original is some(other) {
+    expect heading.starts_with("duplicate of {decoder.names[other]} (")
+  }
+
+  var extra_steps = Set<Int>()
+  for (zero, carry) in [(false, false), (false, true), (true, false), (true, true)] {
+    var before = machine
+    before.registers.flags = Flags { zero, carry }
+    seen = seen_after(decoder.rows, opcode, before)
+    is_said_to_hang = heading == "hang"
+      or (heading.strip_prefix("hang if ") is some(condition)
+        and reader.is_met(condition, before.registers.flags))
+    expect is_said_to_hang == (seen.0 == :hangs)
+
+    other = original else twin else continue
+    expect seen == seen_after(decoder.rows, other, before)
+    extra_steps.add(steps_of(decoder, opcode, before) - steps_of(decoder, other, before))
+  }
+
+  if original is none { return }
+  timing: Text = match extra_steps.keys() {
+    [0] => "with the same timing"
+    [more] if more > 0 => "{more.with_noun("step", "steps")} slower"
+    [more] => "{(-more).with_noun("step", "steps")} faster"
+    else => "with different timing"
+  }
+
+  expect heading.ends_with("), {timing}")
+}
+
+fn opcode_in(text: Str) -> u8 {
+  hex.parse_byte(text.first_bytes(2)) else panic("{text} doesn't begin with an opcode")
+}
+
+fn steps_of(decoder: Decoder, opcode: u8, before: Machine) -> Int {
+  var slow = Model { machine: before }
+  _ = slow.execute(decoder.rows, opcode)
+  slow.steps
+}
+
 // Reads each entry of the printed catalog, on a few random machines.
 fn check_catalog(edit rng: random.Rng, take decoder: Decoder, machines: Int) {
   listing = Listing.new(decoder)
   text = listing.unassigned(none)
   entries = text.split_text("\n\n")
   expect entries.size == 256 - listing.decoder.names.size + 1
-  for _ in 0..machines {
-    before = model.random_machine(edit rng)
-    for entry in entries[..entries.size - 1] { check_entry(entry, listing.decoder.rows, before) }
+  for entry in entries[..entries.size - 1] {
+    check_heading(entry, listing.decoder, model.random_machine(edit rng))
+    for _ in 0..machines {
+      check_entry(entry, listing.decoder.rows, model.random_machine(edit rng))
+    }
   }
 }
 
@@ -118,4 +164,11 @@ test "the Thrift-8's catalog says what the model does" {
 test "the catalog of any rows says what the model does" {
   var rng = random.new(each(0..40))
   check_catalog(edit rng, Decoder.parse(random_decoder_lines(edit rng).join("\n")), machines: 3)
+}
+
+test "the order of any rows and names makes no difference to the catalog" {
+  var rng = random.new(each(0..10)), lines = random_decoder_lines(edit rng)
+  expected = Listing.new(Decoder.parse(lines.join("\n"))).unassigned(none)
+  rng.shuffle(edit lines)
+  expect Listing.new(Decoder.parse(lines.join("\n"))).unassigned(none) == expected
 }

@@ -30,6 +30,14 @@ pub fn Model.execute(edit self, rows: [Row], opcode: u8, patience: Int? = none) 
   :fetches
 }
 
+// All that a later instruction or the user could see, after the model has run this opcode.
+pub fn seen_after(rows: [Row], opcode: u8, before: Machine) -> (Fate, Machine, List<u8>) {
+  var slow = Model { machine: before }
+  fate = slow.execute(rows, opcode)
+  slow.machine.registers.w = 0
+  (fate, slow.machine, slow.output)
+}
+
 fn matches(pattern: Pattern, opcode: u8, flags: Flags) -> Bool {
   pattern.mask & opcode == pattern.mask & pattern.bits
     and (pattern.zero else flags.zero) == flags.zero

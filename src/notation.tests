@@ -55,3 +55,7 @@ test "a formula that's tangled at every step stays short" {
   written = effect_text(Decoder.parse(text), 0)
   expect written.contains("; where t1 = ") and written.size < 3000
 }
+
+test "a number is never written like a register" {
+  expect [u8(9), 0x0a, 0x0c, 0x10].map(value => number(value)) == ["9", "0A", "0C", "10"]
+}
