@@ -1,3 +1,6 @@
+import random
+import ./model
+
 test "rows, names, comments and blank lines" {
   decoder =
     Decoder.parse("# a comment\n\n10xxxxx1  1x  T3  mem -> right->result  # why\nname 8f LD  A,n")
@@ -15,6 +18,14 @@ test "every wire can be written" {
       Row { pattern: Pattern { mask: 0, bits: 0, carry: false }, step: 7, wires: Wires.of([wire]) },
     ]
   }
+}
+
+test "any row reads back as it was written" {
+  var rng = random.new(each(0..20))
+  var rows = model.random_rows(edit rng)
+  text = rows.map(row => model.row_text(row)).join("\n")
+  for edit row in rows { row.pattern.bits &= row.pattern.mask }
+  expect Decoder.parse(text).rows == rows
 }
 
 fn problem_in(line: Str) -> Problem? {

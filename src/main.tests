@@ -164,6 +164,7 @@ test "the map has a cell for each opcode" with scenarios {
 test "bad input is refused" with scenarios {
   with_tool(() => {
     expect run_command("run x") == refused("\"x\": no such file or folder")
+    expect run_command("-d x map") == refused("\"x\": no such file or folder")
     expect run_command("run -", input: "00\nzz")
       == refused("line 2 of the program: expected bytes of two hex digits each")
     expect run_command("run -", input: "00 ".repeat(256)).exit_code == 0

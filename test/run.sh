@@ -26,6 +26,11 @@ expect_text err 'halted at 0A after 33,686,017 instructions'
 # An endless program's output arrives while it runs.
 [ "$(echo '86 79 01 10 02' | "$PROGRAM" run - | head -c 3)" = yyy ]
 
+# Output that can't be written has its own exit code, even if the program halts.
+echo '86 79 01 00' > short.hex
+expect_exit 3 sh -c '"$0" run short.hex > /dev/full' "$PROGRAM"
+expect_text err 'the output is incomplete'
+
 # A decoder with each row repeated 500 times, which is some 50,000 rows, has the same map.
 "$PROGRAM" rows | awk '/^[01x]/ { for (i = 1; i < 500; i++) print } { print }' > large.rows
 expect_exit 0 "$PROGRAM" --decoder large.rows catalog
