@@ -2,6 +2,10 @@
 //
 // Each formula is simplified and then stored once, so two that are the same have the same Term.
 // Equal Terms always have equal values. The reverse isn't promised, since the algebra is simple.
+part valuation
+
+import lemmas
+import ./datapath { Machine }
 
 pub type Term = Int
 
@@ -28,14 +32,33 @@ pub type Formula =
   | bit_and(List<Term>)
   | choice(condition: Term, then: Term, otherwise: Term)
 
-pub type Formulas { by_term: List<Formula> = [], terms: Map<Formula, Term> = Map() }
-
 // The constants come first, so that each is its own Term, and then the registers.
+const given_terms = 260
+
+fn given(term: Term) -> Formula {
+  require 0 <= term < given_terms
+
+  if term < 256 { :constant(u8(term)) } else { :start(Register.all[term - 256]) }
+}
+
+pub type Formulas { by_term: List<Formula>, terms: Map<Formula, Term> = Map() }
+  claim @by_term.size >= given_terms
+  claim every term in 0..given_terms { @by_term[term] == given(term) }
+  claim every term, formula in @by_term { formula.uses_terms_before(term) }
+  claim every formula, term in @terms { 0 <= term < @by_term.size and @by_term[term] == formula }
+
 pub fn Formulas.new() -> Formulas {
-  var formulas = Formulas {}
-  for value in 0..256 { _ = formulas.term_of(:constant(u8(value))) }
-  for register in Register.all { _ = formulas.term_of(:start(register)) }
-  formulas
+  Formulas { by_term: List.filled_by(given_terms, term => given(term)) }
+}
+
+spec fn Formula.uses_terms_before(self, limit: Term) -> Bool {
+  match self {
+    :constant(_) | :start(_) => true
+    :load(term) | :offset(term, _) => term < limit
+    :binary(_, left, right) => left < limit and right < limit
+    :bit_and(parts) => every part in parts { part < limit }
+    :choice(condition, then, otherwise) => condition < limit and then < limit and otherwise < limit
+  }
 }
 
 pub fn constant(value: u8) -> Term { value }
@@ -49,6 +72,11 @@ pub fn start(register: Register) -> Term { 256 + Int(register) }
 pub fn Formulas.get(self, term: Term) -> read Formula { @by_term[term] }
 
 fn Formulas.term_of(edit self, take formula: Formula) -> Term {
+  proved require formula.uses_terms_before(@by_term.size)
+  claim every v: Valuation {
+    if v.fits(self) { v.fits(old self) and v.of(result) == v.of_formula(formula) }
+  }
+
   if @terms.get(formula) is some(known) { return known }
   term = @by_term.size
   @terms[formula] = term
@@ -56,10 +84,23 @@ fn Formulas.term_of(edit self, take formula: Formula) -> Term {
   term
 }
 
-pub fn Formulas.load(edit self, address: Term) -> Term { @term_of(:load(address)) }
+pub fn Formulas.load(edit self, address: Term) -> Term {
+  require address < @by_term.size
+  claim every v: Valuation {
+    if v.fits(self) {
+      v.fits(old self) and v.of(result) == v.machine.memory[v.of(address)]
+    }
+  }
+
+  @term_of(:load(address))
+}
 
 // Splits a term into a base and a constant that's added to it.
 pub fn Formulas.split_offset(self, term: Term) -> (Term, u8) {
+  claim every v: Valuation {
+    if v.fits(self) { v.of(term) == v.of(result.0) +% result.1 }
+  }
+
   match @get(term) {
     :constant(value) => (constant(0), value)
     :offset(base, by) => (base, by)
@@ -68,6 +109,10 @@ pub fn Formulas.split_offset(self, term: Term) -> (Term, u8) {
 }
 
 pub fn Formulas.offset(edit self, term: Term, by: u8) -> Term {
+  claim every v: Valuation {
+    if v.fits(self) { v.fits(old self) and v.of(result) == v.of(term) +% by }
+  }
+
   (base, already) = @split_offset(term)
   total = already +% by
   if base == constant(0) {
@@ -81,21 +126,72 @@ pub fn Formulas.offset(edit self, term: Term, by: u8) -> Term {
 
 // What a bus with these sources carries.
 pub fn Formulas.bit_and(edit self, sources: [Term]) -> Term {
+  claim every v: Valuation {
+    if v.fits(self) { v.fits(old self) and v.of(result) == v.and_of(sources) }
+  }
+
   var mask: u8 = 0xff, parts = List<Term>()
-  for source in sources {
+  for at, source in sources {
+    invariant every part in parts { part < @by_term.size }
+    invariant every v: Valuation {
+      if v.fits(self) {
+        every bit in 0..8 {
+          (has_bit(mask, bit) and v.all_have(parts, bit)) == v.all_have(sources[..at], bit)
+        }
+      }
+    }
+
     flattened: List<Term> = if @get(source) is :bit_and(inner) { copy inner } else { [source] }
-    for part in flattened {
+    prove every v: Valuation {
+      if v.fits(self) {
+        every bit in 0..8 { has_bit(v.of(source), bit) == v.all_have(flattened, bit) }
+      }
+    }
+
+    for done, part in flattened {
+      invariant every each in parts { each < @by_term.size }
+      invariant every v: Valuation {
+        if v.fits(self) {
+          every bit in 0..8 {
+            (has_bit(mask, bit) and v.all_have(parts, bit))
+              == (v.all_have(sources[..at], bit) and v.all_have(flattened[..done], bit))
+          }
+        }
+      }
+
       if @get(part) is :constant(value) { mask &= value } else { parts.push_unique(part) }
     }
   }
 
-  if mask == 0 or parts.is_empty() { return constant(mask) }
+  if mask == 0 or parts.is_empty() {
+    prove every v: Valuation {
+      if v.fits(self) { mask == v.and_of(sources) }
+    } by {
+      lemmas.same_bits_are_equal(mask, v.and_of(sources))
+    }
+
+    return constant(mask)
+  }
+
   parts.sort()
   if mask != 0xff { parts.push(constant(mask)) }
+  prove every v: Valuation {
+    if v.fits(self) { v.and_of(parts) == v.and_of(sources) }
+  } by {
+    prove every bit in 0..8 { v.all_have(parts, bit) == v.all_have(sources, bit) }
+    lemmas.same_bits_are_equal(v.and_of(parts), v.and_of(sources))
+  }
+
   if parts.size == 1 { parts[0] } else { @term_of(:bit_and(parts)) }
 }
 
 pub fn Formulas.binary(edit self, operator: Operator, first: Term, second: Term) -> Term {
+  claim every v: Valuation {
+    if v.fits(self) {
+      v.fits(old self) and v.of(result) == operator.apply(v.of(first), v.of(second))
+    }
+  }
+
   // Where the order doesn't matter, the later term goes on the left, and so a constant on the
   // right.
   is_symmetric = operator is :add | :bit_or | :bit_xor | :equal | :carries
@@ -126,6 +222,13 @@ pub fn Formulas.binary(edit self, operator: Operator, first: Term, second: Term)
 }
 
 pub fn Formulas.choice(edit self, condition: Term, then: Term, otherwise: Term) -> Term {
+  require max(condition, max(then, otherwise)) < @by_term.size
+  claim every v: Valuation {
+    if v.fits(self) {
+      v.fits(old self) and v.of(result) == v.of_formula(:choice(condition, then, otherwise))
+    }
+  }
+
   if condition == truth(true) or then == otherwise { return then }
   if condition == truth(false) { return otherwise }
   @term_of(:choice(condition, then, otherwise))
