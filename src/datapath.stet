@@ -72,6 +72,19 @@ pub inline fn Machine.settle(self, on: Wires) -> Buses {
 const arithmetic =
   Wires.of([:add, :subtract, :bit_or, :bit_xor, :increment, :decrement, :shift_left, :shift_right])
 
+pub proof fn only_arithmetic_is_skipped(on: Wires) {
+  claim if on.bits & arithmetic.bits == 0 {
+    not (on.has(:add)
+      or on.has(:subtract)
+      or on.has(:bit_or)
+      or on.has(:bit_xor)
+      or on.has(:increment)
+      or on.has(:decrement)
+      or on.has(:shift_left)
+      or on.has(:shift_right))
+  } by bits
+}
+
 // The output port isn't part of the machine, so the caller sends the result there.
 pub inline fn Machine.latch(edit self, on: Wires, buses: Buses) {
   claim is_loaded(on, buses, "A", old @registers.a, @registers.a) by bits

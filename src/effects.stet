@@ -1,6 +1,10 @@
 // Works out what an instruction does for every starting state at once, by running its pulses on
 // formulas in place of bytes.
-import ./formulas { Formulas, Term, constant, start, truth }
+part prediction, proofs/effects
+
+import ./datapath { Buses, Machine, Registers, ticked }
+import ./emulator { after_pulses, sent_by }
+import ./formulas { Formulas, Term, Valuation, constant, start, truth }
 import ./rows { Flags }
 import ./sequencer { Schedule }
 import ./wires { Wire, Wires }
@@ -22,6 +26,16 @@ pub data Effect {
 
 // Returns none for a hang, which never finishes having its effect.
 pub fn effect_of(edit formulas: Formulas, schedule: Schedule) -> Effect? {
+  claim (result is none) == (schedule.ending is :hangs(_))
+
+  // From any starting state, the effect is just what the emulator does with these steps.
+  claim every v: Valuation {
+    if v.fits(formulas) {
+      v.fits(old formulas)
+        and if result is some(effect) { effect.outcome(v) == outcome_of(v.machine, schedule) }
+    }
+  }
+
   if schedule.ending is :hangs(_) { return none }
   pc = formulas.offset(start(:pc), 1)
   var effect = Effect {
@@ -33,12 +47,28 @@ pub fn effect_of(edit formulas: Formulas, schedule: Schedule) -> Effect? {
   }
 
   var w = constant(0xff)
-  for pulse in schedule.pulses { effect.tick(edit formulas, edit w, pulse.on) }
+  for at, pulse in schedule.pulses {
+    invariant effect.halts == (schedule.ending is :halts)
+    invariant every v: Valuation {
+      if v.fits(formulas) {
+        v.fits(old formulas)
+          and effect.machine(v, v.of(w)) == after_pulses(v.machine, schedule.pulses[..at])
+          and effect.sent(v) == sent_by(v.machine, schedule.pulses[..at])
+      }
+    }
+
+    effect.tick(edit formulas, edit w, pulse.on)
+  }
+
   effect
 }
 
 // Compares the effects of two instructions that began with these flags.
 pub fn Effect.is_same(self, other: Effect, flags: Flags) -> Bool {
+  claim every v: Valuation {
+    if result and v.machine.registers.flags == flags { @outcome(v) == other.outcome(v) }
+  }
+
   @with_flags(flags) == other.with_flags(flags)
 }
 
@@ -48,10 +78,60 @@ fn Effect.with_flags(self, flags: Flags) -> Effect {
 
 // The AND of the sources whose wires are on.
 fn bus(edit formulas: Formulas, on: Wires, sources: [(Wire, Term)]) -> Term {
+  claim every v: Valuation {
+    if v.fits(formulas) {
+      v.fits(old formulas) and v.of(result) == gated_and(v, on, sources)
+    }
+  }
+
+  prove every v: Valuation { v.and_of(terms_on(on, sources)) == gated_and(v, on, sources) } by {
+    closed_gates_are_ignored(v, on, sources)
+  }
+
   formulas.bit_and(sources.filter(((wire, _)) => on.has(wire)).map(((_, term)) => term))
 }
 
 fn Effect.tick(edit self, edit formulas: Formulas, edit w: Term, on: Wires) {
+  claim @halts == old @halts
+  claim every v: Valuation {
+    if v.fits(formulas) {
+      v.fits(old formulas)
+        and @machine(v, v.of(w)) == ticked((old self).machine(v, v.of(old w)), on)
+        and @sent(v)
+          == (old self).sent(v)
+            + if on.has(:output) {
+              [(old self).machine(v, v.of(old w)).settle(on).result]
+            } else {
+              []
+            }
+    }
+  }
+
+  Settled { addr, in_memory, value, carry } = @settle(edit formulas, w, on)
+  if on.has(:load_a) { @a = value }
+  if on.has(:load_x) { @x = value }
+  if on.has(:load_w) { w = value }
+  if on.has(:load_zero) { @zero = formulas.binary(:equal, value, constant(0)) }
+  if on.has(:load_carry) { @carry = carry }
+  if on.has(:output) { @outputs.push(value) }
+  if on.has(:store) and value != in_memory {
+    add_store(edit @stores, Store { address: addr, value })
+  }
+
+  @pc = next_pc(edit formulas, on, @pc, value)
+  @s = next_s(edit formulas, on, @s, value)
+}
+
+// What's on the buses, and in the memory at the address that's on `addr`.
+data Settled { addr: Term, in_memory: Term, value: Term, carry: Term }
+
+fn Effect.settle(self, edit formulas: Formulas, w: Term, on: Wires) -> Settled {
+  claim every v: Valuation {
+    if v.fits(formulas) {
+      v.fits(old formulas) and result.matches(v, @machine(v, v.of(w)), on)
+    }
+  }
+
   addr = bus(edit formulas, on, [
     (:pc_to_addr, @pc),
     (:w_to_addr, w),
@@ -69,31 +149,61 @@ fn Effect.tick(edit self, edit formulas: Formulas, edit w: Term, on: Wires) {
     (:memory_to_right, in_memory),
   ])
   (value, carry) = alu(edit formulas, on, left, right)
-
-  if on.has(:load_a) { @a = value }
-  if on.has(:load_x) { @x = value }
-  if on.has(:load_w) { w = value }
-  if on.has(:load_zero) { @zero = formulas.binary(:equal, value, constant(0)) }
-  if on.has(:load_carry) { @carry = carry }
-  if on.has(:output) { @outputs.push(value) }
-  if on.has(:store) and value != in_memory {
-    @stores.retain(store => store.address != addr)
-    @stores.push(Store { address: addr, value })
+  prove every v: Valuation { is_plain(on, @machine(v, v.of(w)).settle(on)) } by {
+    buses_are_plain(@machine(v, v.of(w)), on)
   }
 
-  if on.has(:load_pc) or on.has(:pc_up) {
-    up = formulas.offset(@pc, 1)
-    @pc = bus(edit formulas, on, [(:load_pc, value), (:pc_up, up)])
+  Settled { addr, in_memory, value, carry }
+}
+
+fn next_pc(edit formulas: Formulas, on: Wires, pc: Term, value: Term) -> Term {
+  claim every v: Valuation {
+    if v.fits(formulas) {
+      v.fits(old formulas)
+        and v.of(result)
+          == if on.has(:load_pc) or on.has(:pc_up) {
+            gated(on, :load_pc, v.of(value)) & gated(on, :pc_up, v.of(pc) +% 1)
+          } else {
+            v.of(pc)
+          }
+    }
   }
 
-  if on.has(:load_s) or on.has(:s_up) or on.has(:s_down) {
-    (up, down) = (formulas.offset(@s, 1), formulas.offset(@s, 0xff))
-    @s = bus(edit formulas, on, [(:load_s, value), (:s_up, up), (:s_down, down)])
+  if not on.has(:load_pc) and not on.has(:pc_up) { return pc }
+  up = formulas.offset(pc, 1)
+  bus(edit formulas, on, [(:load_pc, value), (:pc_up, up)])
+}
+
+fn next_s(edit formulas: Formulas, on: Wires, s: Term, value: Term) -> Term {
+  claim every v: Valuation {
+    if v.fits(formulas) {
+      v.fits(old formulas)
+        and v.of(result)
+          == if on.has(:load_s) or on.has(:s_up) or on.has(:s_down) {
+            gated(on, :load_s, v.of(value))
+              & gated(on, :s_up, v.of(s) +% 1)
+              & gated(on, :s_down, v.of(s) -% 1)
+          } else {
+            v.of(s)
+          }
+    }
   }
+
+  if not on.has(:load_s) and not on.has(:s_up) and not on.has(:s_down) { return s }
+  (up, down) = (formulas.offset(s, 1), formulas.offset(s, 0xff))
+  bus(edit formulas, on, [(:load_s, value), (:s_up, up), (:s_down, down)])
 }
 
 // Returns the result bus and the carry bus.
 fn alu(edit formulas: Formulas, on: Wires, left: Term, right: Term) -> (Term, Term) {
+  claim every v: Valuation {
+    if v.fits(formulas) {
+      v.fits(old formulas)
+        and v.of(result.0) == alu_result(on, v.of(left), v.of(right))
+        and (v.of(result.1) != 0) == alu_carry(on, v.of(left), v.of(right))
+    }
+  }
+
   results: List<(Wire, Term)> = [
     (:pass_left, left),
     (:pass_right, right),
@@ -114,16 +224,64 @@ fn alu(edit formulas: Formulas, on: Wires, left: Term, right: Term) -> (Term, Te
     (:shift_right, formulas.binary(:equal, low_bit, constant(1))),
   ]
 
+  prove every v: Valuation {
+    if v.fits(formulas) {
+      gated_and(v, on, results) == alu_result(on, v.of(left), v.of(right))
+    }
+  } by {
+    unfold gated_and(v, on, results) 11
+  }
+
+  prove every v: Valuation {
+    if v.fits(formulas) {
+      (gated_and(v, on, carries) != 0) == alu_carry(on, v.of(left), v.of(right))
+    }
+  } by {
+    unfold gated_and(v, on, carries) 5
+  }
+
   (bus(edit formulas, on, results), bus(edit formulas, on, carries))
 }
 
 // Any of this instruction's own stores may have been to the same address.
 fn Effect.load(self, edit formulas: Formulas, address: Term) -> Term {
+  claim every v: Valuation {
+    if v.fits(formulas) {
+      v.fits(old formulas) and v.of(result) == memory_after(v, @stores)[v.of(address)]
+    }
+  }
+
   var value = formulas.load(address)
-  for store in @stores {
+  for at, store in @stores {
+    invariant every v: Valuation {
+      if v.fits(formulas) {
+        v.fits(old formulas) and v.of(value) == memory_after(v, @stores[..at])[v.of(address)]
+      }
+    }
+
     is_hit = formulas.binary(:equal, address, store.address)
     value = formulas.choice(is_hit, store.value, value)
   }
 
   value
+}
+
+// An earlier store to the very same address can no longer be seen.
+fn add_store(edit stores: List<Store>, store: Store) {
+  claim every v: Valuation {
+    memory_after(v, stores) == memory_after(v, old stores + [store])
+  }
+
+  prove every v: Valuation {
+    every address: u8 {
+      address == v.of(store.address)
+        or memory_after(v, stores.filter(earlier => earlier.address != store.address))[address]
+          == memory_after(v, stores)[address]
+    }
+  } by {
+    other_bytes_are_kept(v, stores, store.address)
+  }
+
+  stores.retain(earlier => earlier.address != store.address)
+  stores.push(store)
 }

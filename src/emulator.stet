@@ -124,6 +124,14 @@ pub spec fn after_pulses(machine: Machine, pulses: [Pulse]) -> Machine {
   ticked(after_pulses(machine, pulses[..pulses.size - 1]), last.on)
 }
 
+// The bytes that those ticks put on the output port.
+pub spec fn sent_by(machine: Machine, pulses: [Pulse]) -> [u8] {
+  last = pulses.last() else return []
+  earlier = pulses[..pulses.size - 1]
+  buses = after_pulses(machine, earlier).settle(last.on)
+  sent_by(machine, earlier) + if last.on.has(:output) { [buses.result] } else { [] }
+}
+
 spec fn after_instructions(machine: Machine, rom: Rom, count: Int) -> Machine {
   if count <= 0 { return machine }
   before = after_instructions(machine, rom, count - 1)
