@@ -1,7 +1,8 @@
 // Sorts the unassigned opcodes into duplicates, hybrids and hangs.
-import ./effects { Effect, effect_of }
+import ./datapath { Machine }
+import ./effects { Effect, effect_of, outcome_of }
 import ./emulator { Rom }
-import ./formulas { Formulas }
+import ./formulas { Formulas, Valuation, every_machine_fits }
 import ./rows { Flags, Instruction, Row, are_same_rows }
 import ./sequencer { Schedule, schedule }
 
@@ -29,12 +30,57 @@ spec fn can_hang(rows: [Row], opcode: u8) -> Bool {
   }
 }
 
+// The steps that an opcode takes on this machine.
+spec fn steps_on(rows: [Row], opcode: u8, machine: Machine) -> Schedule {
+  schedule(rows, Instruction { opcode, flags: machine.registers.flags })
+}
+
+// Neither hangs, and nothing but the timing and W can tell them apart.
+spec fn act_alike(machine: Machine, one: Schedule, other: Schedule) -> Bool {
+  one.ending is not :hangs(_)
+    and one.ending == other.ending
+    and outcome_of(machine, one) == outcome_of(machine, other)
+}
+
+// The case for this starting state has these steps, and its effect is what running them does.
+spec fn Behavior.describes(self, v: Valuation, steps: Schedule) -> Bool {
+  flags = v.machine.registers.flags
+  @cases.size == 4 and @cases[2 * Int(flags.zero) + Int(flags.carry)].describes(v, flags, steps)
+}
+
+spec fn Case.describes(self, v: Valuation, flags: Flags, steps: Schedule) -> Bool {
+  @flags == flags
+    and @schedule == steps
+    and (@effect is none) == (steps.ending is :hangs(_))
+    and if @effect is some(effect) { effect.outcome(v) == outcome_of(v.machine, steps) }
+}
+
 pub fn Catalog.new(rows: [Row], names: Map<u8, Text>) -> Catalog {
   // Every opcode has a kind, and only the named ones are left out as documented.
   claim result.kinds.size == 256
   claim every opcode: u8 { (result.kinds[opcode] is :documented) == names.has(opcode) }
   claim every opcode: u8 {
     (result.kinds[opcode] is :hang) == (not names.has(opcode) and can_hang(rows, opcode))
+  }
+
+  // From every starting state, each opcode's steps and effect are those of a run.
+  claim result.behaviors.size == 256
+  claim every opcode: u8 {
+    every machine: Machine {
+      result.behaviors[opcode].describes(
+        result.formulas.valuation(machine),
+        steps_on(rows, opcode, machine),
+      )
+    }
+  }
+
+  // From every starting state, a duplicate does what its original does, and that one is documented.
+  claim every opcode: u8 {
+    if result.kinds[opcode] is :duplicate(original) {
+      names.has(original) and every machine: Machine {
+        act_alike(machine, steps_on(rows, opcode, machine), steps_on(rows, original, machine))
+      }
+    }
   }
 
   from_rom(Rom.new(rows), names)
@@ -58,10 +104,88 @@ fn from_rom(rom: Rom, names: Map<u8, Text>) -> Catalog {
     (result.kinds[opcode] is :hang) == (not names.has(opcode) and hangs_in(rom, opcode))
   }
 
+  claim result.behaviors.size == 256
+  claim every opcode: u8 {
+    every machine: Machine {
+      result.behaviors[opcode].describes(
+        result.formulas.valuation(machine),
+        steps_in(rom, opcode, machine),
+      )
+    }
+  }
+
+  claim every opcode: u8 {
+    if result.kinds[opcode] is :duplicate(original) {
+      names.has(original) and every machine: Machine {
+        act_alike(machine, steps_in(rom, opcode, machine), steps_in(rom, original, machine))
+      }
+    }
+  }
+
   var formulas = Formulas.new(), behaviors = List<Behavior>()
-  for opcode in 0..256 { behaviors.push(behavior_of(edit formulas, rom, u8(opcode))) }
+  for opcode in 0..256 {
+    invariant behaviors.size == opcode
+    invariant every done in 0..opcode { behaviors[done].hangs() == hangs_in(rom, u8(done)) }
+    invariant every v: Valuation {
+      if v.fits(formulas) {
+        every done in 0..opcode {
+          behaviors[done].describes(v, steps_in(rom, u8(done), v.machine))
+        }
+      }
+    }
+
+    behaviors.push(behavior_of(edit formulas, rom, u8(opcode)))
+  }
+
+  prove every machine: Machine {
+    every opcode: u8 {
+      behaviors[opcode].describes(formulas.valuation(machine), steps_in(rom, opcode, machine))
+    }
+  } by {
+    every_machine_fits(formulas, machine)
+  }
+
   kinds = List.filled_by(256, opcode => kind_of(behaviors, names, u8(opcode)))
+  prove every opcode: u8 {
+    if kinds[opcode] is :duplicate(original) {
+      every machine: Machine {
+        act_alike(machine, steps_in(rom, opcode, machine), steps_in(rom, original, machine))
+      }
+    }
+  } by {
+    if kinds[opcode] is :duplicate(original) {
+      prove every machine: Machine {
+        act_alike(machine, steps_in(rom, opcode, machine), steps_in(rom, original, machine))
+      } by {
+        every_machine_fits(formulas, machine)
+        same_effects_act_alike(
+          behaviors[opcode],
+          behaviors[original],
+          formulas.valuation(machine),
+          steps_in(rom, opcode, machine),
+          steps_in(rom, original, machine),
+        )
+      }
+    }
+  }
+
   Catalog { formulas, behaviors, kinds }
+}
+
+proof fn same_effects_act_alike(
+  one: Behavior,
+  other: Behavior,
+  v: Valuation,
+  steps: Schedule,
+  other_steps: Schedule,
+) {
+  require one.describes(v, steps) and other.describes(v, other_steps)
+  require one.has_same_effect(other)
+  claim act_alike(v.machine, steps, other_steps)
+}
+
+spec fn steps_in(rom: Rom, opcode: u8, machine: Machine) -> Schedule {
+  rom.schedule(Instruction { opcode, flags: machine.registers.flags })
 }
 
 spec fn hangs_in(rom: Rom, opcode: u8) -> Bool {
@@ -72,12 +196,28 @@ spec fn hangs_in(rom: Rom, opcode: u8) -> Bool {
 
 fn behavior_of(edit formulas: Formulas, rom: Rom, opcode: u8) -> Behavior {
   claim result.hangs() == hangs_in(rom, opcode)
+  claim every v: Valuation {
+    if v.fits(formulas) {
+      v.fits(old formulas) and result.describes(v, steps_in(rom, opcode, v.machine))
+    }
+  }
 
   var cases = List<Case>()
   for at, flags in all_flags {
     invariant cases.size == at
     invariant every i in 0..at {
       cases[i].schedule.ending == rom.schedule(Instruction { opcode, flags: all_flags[i] }).ending
+    }
+
+    invariant every v: Valuation {
+      if v.fits(formulas) {
+        v.fits(old formulas) and every i in 0..at {
+          cases[i].describes(v, all_flags[i], rom.schedule(Instruction {
+            opcode,
+            flags: all_flags[i],
+          }))
+        }
+      }
     }
 
     steps = rom.schedule(Instruction { opcode, flags })
