@@ -139,6 +139,7 @@ pub proof fn a_hang_goes_round_its_loop(rows: [Row], instruction: Instruction, t
 
   require hang.ending is :hangs(_) and ticks >= 0
 
+  claim hang.loop_start() returns _
   claim step_after(rows, instruction, hang.loop_start() + ticks)
     == hang.pulses[hang.loop_start() + ticks % (hang.pulses.size - hang.loop_start())].step
 
