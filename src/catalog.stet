@@ -125,14 +125,6 @@ fn from_rom(rom: Rom, names: Map<u8, Text>) -> Catalog {
   var formulas = Formulas.new(), behaviors = List<Behavior>()
   for opcode in 0..256 {
     invariant behaviors.size == opcode
-    invariant every done in 0..opcode { behaviors[done].hangs() == hangs_in(rom, u8(done)) }
-    invariant every v: Valuation {
-      if v.fits(formulas) {
-        every done in 0..opcode {
-          behaviors[done].describes(v, steps_in(rom, u8(done), v.machine))
-        }
-      }
-    }
 
     behaviors.push(behavior_of(edit formulas, rom, u8(opcode)))
   }
@@ -157,7 +149,6 @@ fn from_rom(rom: Rom, names: Map<u8, Text>) -> Catalog {
       prove every machine: Machine {
         act_alike(machine, steps_in(rom, opcode, machine), steps_in(rom, original, machine))
       } by {
-        every_machine_fits(formulas, machine)
         same_effects_act_alike(
           behaviors[opcode],
           behaviors[original],
@@ -225,7 +216,6 @@ fn behavior_of(edit formulas: Formulas, rom: Rom, opcode: u8) -> Behavior {
     cases.push(Case { flags, schedule: steps, effect })
   }
 
-  prove every flags: Flags { flags == all_flags[2 * Int(flags.zero) + Int(flags.carry)] }
   Behavior { cases }
 }
 

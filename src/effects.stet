@@ -48,7 +48,6 @@ pub fn effect_of(edit formulas: Formulas, schedule: Schedule) -> Effect? {
 
   var w = constant(0xff)
   for at, pulse in schedule.pulses {
-    invariant effect.halts == (schedule.ending is :halts)
     invariant every v: Valuation {
       if v.fits(formulas) {
         v.fits(old formulas)
@@ -252,13 +251,7 @@ fn Effect.load(self, edit formulas: Formulas, address: Term) -> Term {
   }
 
   var value = formulas.load(address)
-  for at, store in @stores {
-    invariant every v: Valuation {
-      if v.fits(formulas) {
-        v.fits(old formulas) and v.of(value) == memory_after(v, @stores[..at])[v.of(address)]
-      }
-    }
-
+  for store in @stores {
     is_hit = formulas.binary(:equal, address, store.address)
     value = formulas.choice(is_hit, store.value, value)
   }

@@ -37,7 +37,6 @@ pub proof fn order_keeps_the_rom(rows: [Row], shuffled: [Row]) {
     Rom.new(rows).schedules[slot] == Rom.new(shuffled).schedules[slot]
   } by {
     sequencer.order_keeps_the_steps(rows, shuffled, in_slot(slot))
-    prove Rom.new(rows).schedule(in_slot(slot)) == Rom.new(shuffled).schedule(in_slot(slot))
   }
 }
 
@@ -80,7 +79,6 @@ pub inline fn Emulator.run(edit self, rom: Rom, count: Int, watch: fn(Event)) ->
     invariant @instructions == old @instructions + at
     invariant @machine == after_instructions(start, rom, at)
     invariant @steps == old @steps + steps_taken(start, rom, at)
-    invariant every n in 0..at { nth_schedule(start, rom, n).ending is :fetches }
 
     address = @machine.registers.pc
     instruction = Instruction { opcode: @machine.memory[address], flags: @machine.registers.flags }
@@ -105,9 +103,7 @@ pub inline fn execute(edit machine: Machine, schedule: Schedule, watch: fn(Pulse
 
   // Resetting W keeps an instruction from depending on what the last one left there.
   machine.registers.w = undriven
-  for at, pulse in schedule.pulses {
-    invariant machine == after_pulses(old machine, schedule.pulses[..at])
-
+  for pulse in schedule.pulses {
     buses = machine.settle(pulse.on)
     machine.latch(pulse.on, buses)
     watch(pulse, buses)

@@ -132,7 +132,6 @@ pub fn Formulas.bit_and(edit self, sources: [Term]) -> Term {
 
   var mask: u8 = 0xff, parts = List<Term>()
   for at, source in sources {
-    invariant every part in parts { part < @by_term.size }
     invariant every v: Valuation {
       if v.fits(self) {
         every bit in 0..8 {
@@ -142,11 +141,6 @@ pub fn Formulas.bit_and(edit self, sources: [Term]) -> Term {
     }
 
     flattened: List<Term> = if @get(source) is :bit_and(inner) { copy inner } else { [source] }
-    prove every v: Valuation {
-      if v.fits(self) {
-        every bit in 0..8 { has_bit(v.of(source), bit) == v.all_have(flattened, bit) }
-      }
-    }
 
     for done, part in flattened {
       invariant every each in parts { each < @by_term.size }
@@ -179,7 +173,6 @@ pub fn Formulas.bit_and(edit self, sources: [Term]) -> Term {
     if v.fits(self) { v.and_of(parts) == v.and_of(sources) }
   } by {
     prove every bit in 0..8 { v.all_have(parts, bit) == v.all_have(sources, bit) }
-    lemmas.same_bits_are_equal(v.and_of(parts), v.and_of(sources))
   }
 
   if parts.size == 1 { parts[0] } else { @term_of(:bit_and(parts)) }

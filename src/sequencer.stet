@@ -149,10 +149,6 @@ pub proof fn a_hang_goes_round_its_loop(rows: [Row], instruction: Instruction, t
     a_hang_goes_round_its_loop(rows, instruction, ticks - 1)
     spec before = (ticks - 1) % size
     prove ticks % size == if before + 1 == size { 0 } else { before + 1 }
-    prove step_after(rows, instruction, start + ticks - 1)
-      == step_after(rows, instruction, start + before)
-    prove step_after(rows, instruction, start + ticks)
-      == step_after(rows, instruction, start + before + 1)
   }
 }
 
@@ -183,6 +179,4 @@ pub proof fn order_keeps_the_steps(rows: [Row], shuffled: [Row], instruction: In
   }
 
   prove every tick in 0..min(one.size, other.size) { one[tick] == other[tick] }
-  prove one.size == other.size
-  prove one == other
 }

@@ -94,9 +94,4 @@ proof fn later_terms_are_ignored(one: Valuation, other: Valuation, formula: Form
   require one.machine == other.machine and formula.uses_terms_before(limit)
   require every term in 0..limit { one.of(term) == other.of(term) }
   claim one.of_formula(formula) == other.of_formula(formula)
-
-  if formula is :bit_and(parts) {
-    prove every part in parts { one.of(part) == other.of(part) }
-    lemmas.same_bits_are_equal(one.and_of(parts), other.and_of(parts))
-  }
 }

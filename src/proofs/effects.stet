@@ -11,7 +11,6 @@ proof fn closed_gates_are_ignored(v: Valuation, on: Wires, sources: [(Wire, Term
   (wire, term) = sources.last() else return
   spec earlier = sources[..sources.size - 1]
   closed_gates_are_ignored(v, on, earlier)
-  prove sources == earlier + [(wire, term)]
   prove terms_on(on, sources) == terms_on(on, earlier) + if on.has(wire) { [term] } else { [] }
 }
 
