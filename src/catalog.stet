@@ -138,41 +138,32 @@ fn from_rom(rom: Rom, names: Map<u8, Text>) -> Catalog {
   }
 
   kinds = List.filled_by(256, opcode => kind_of(behaviors, names, u8(opcode)))
-  prove every opcode: u8 {
-    if kinds[opcode] is :duplicate(original) {
-      every machine: Machine {
+  prove every machine: Machine {
+    every opcode: u8 {
+      if kinds[opcode] is :duplicate(original) {
         act_alike(machine, steps_in(rom, opcode, machine), steps_in(rom, original, machine))
       }
     }
   } by {
-    if kinds[opcode] is :duplicate(original) {
-      prove every machine: Machine {
-        act_alike(machine, steps_in(rom, opcode, machine), steps_in(rom, original, machine))
-      } by {
-        same_effects_act_alike(
-          behaviors[opcode],
-          behaviors[original],
-          formulas.valuation(machine),
-          steps_in(rom, opcode, machine),
-          steps_in(rom, original, machine),
-        )
-      }
-    }
+    same_effects_act_alike(behaviors, rom, formulas.valuation(machine))
   }
 
   Catalog { formulas, behaviors, kinds }
 }
 
-proof fn same_effects_act_alike(
-  one: Behavior,
-  other: Behavior,
-  v: Valuation,
-  steps: Schedule,
-  other_steps: Schedule,
-) {
-  require one.describes(v, steps) and other.describes(v, other_steps)
-  require one.has_same_effect(other)
-  claim act_alike(v.machine, steps, other_steps)
+proof fn same_effects_act_alike(behaviors: [Behavior], rom: Rom, v: Valuation) {
+  require behaviors.size == 256
+  require every opcode: u8 {
+    behaviors[opcode].describes(v, steps_in(rom, opcode, v.machine))
+  }
+
+  claim every one: u8 {
+    every other: u8 {
+      if behaviors[one].has_same_effect(behaviors[other]) {
+        act_alike(v.machine, steps_in(rom, one, v.machine), steps_in(rom, other, v.machine))
+      }
+    }
+  }
 }
 
 spec fn steps_in(rom: Rom, opcode: u8, machine: Machine) -> Schedule {
