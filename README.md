@@ -52,20 +52,38 @@ port is standard output, and the final registers go to standard error. The exit 
 halt, 1 for a hang, 2 for bad input, 3 for lost output and 4 at the limit.
 
 ## What's proved
-These hold for any rows, and not just the Thrift-8's.
-- A transfer is enabled exactly when a row for it matches, so the order of the rows doesn't matter.
-- The emulator's table of steps is what the rows give, for every opcode alike.
-- Each bus carries the AND of its sources. Loading registers from the buses is only tested.
+These hold for any rows, and not just the Thrift-8's. They start from rows that have been read, and
+stop before anything is printed. They're about the calls that return, so they don't rule out a crash.
+- A transfer is enabled exactly when a row for it matches. The emulator's table of steps is what the
+  rows give, for every opcode alike.
+- Shuffling or repeating the rows changes no opcode's steps, class, original or effect.
+- Each bus carries the AND of its sources. So does a register that's loaded, as when PC or S is
+  loaded and stepped at once. Any register, flag or byte of memory that isn't loaded keeps its value.
+- A run takes the table's steps for the byte at PC, and counts them. It goes on until an instruction
+  halts or hangs, or it has run as many as it was asked to.
+- An instruction halts exactly when one of its steps stops the clock.
 - An unassigned opcode is classed as a hang exactly when, for some value of the flags, its steps
-  repeat and never reach a fetch or a halt.
+  repeat and never reach a fetch or a halt. It then goes round just the steps that are found to be
+  its loop, in that order.
 - Every opcode gets a class, unless it has a name.
+- From any starting state in which an opcode doesn't hang, the formulas of its effect give the
+  registers, flags, memory and output that the emulator's steps give, and say whether it halts.
+- From any starting state, a duplicate does what its original does, apart from its timing and what
+  it leaves in W, and the original is documented. That a duplicate gets found is only tested.
 
 ## What's only tested
-- Whole runs match a slow model, on random rows in shuffled order.
+- Whole runs match a slow model, on random rows in shuffled order. That includes handing the bytes
+  on the output port to the caller, which no proof covers.
+- The catalog's text says what the model does, on the Thrift-8 and on random rows. A reader that
+  sees only the text follows each entry's effect and transfers, and its conditions, timing, loop
+  and heading are checked too. Shuffling the decoder's lines doesn't change that text.
+- "From rows of", `explain`, `map` and the trace are compared with examples.
 - Each documented opcode does what its name says.
-- The formulas behind the catalog's effects predict what the model does, on the Thrift-8 and on
-  random rows.
-- The Thrift-8's duplicates act like their originals on random machines, and each of its hybrids
-  differs from every documented opcode on some machine. Duplicates are found by comparing simplified
-  formulas, so with your own rows, one that takes deeper algebra to see is listed as a hybrid.
-- Reading programs and rows, and all that's printed.
+- Each of the Thrift-8's hybrids differs from every documented opcode on some machine. Duplicates
+  are found by comparing simplified formulas, so with your own rows, one that takes deeper algebra
+  to see is listed as a hybrid.
+- Reading programs and rows, `--limit` and the exit codes.
+
+## What's checked at run time
+- A new formula refers only to formulas that already exist. The proof about effects relies on that,
+  and the catalog would stop with a panic if one didn't.
