@@ -4,7 +4,7 @@
 // Equal Terms always have equal values. The reverse isn't promised, since the algebra is simple.
 part valuation
 
-import lemmas
+import ./words
 import ./datapath { Machine }
 
 pub type Term = Int
@@ -161,7 +161,7 @@ pub fn Formulas.bit_and(edit self, sources: [Term]) -> Term {
     prove every v: Valuation {
       if v.fits(self) { mask == v.and_of(sources) }
     } by {
-      lemmas.same_bits_are_equal(mask, v.and_of(sources))
+      words.same_bits_are_equal(mask, v.and_of(sources))
     }
 
     return constant(mask)

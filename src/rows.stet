@@ -1,5 +1,5 @@
 // The decoder is a list of rows. A row that matches turns its wires on, and nothing turns one off.
-import lemmas
+import ./words
 import ./wires { Wire, Wires }
 
 // T0 is the fetch, which is the same for every opcode. Rows belong to T1 through T7.
@@ -71,7 +71,7 @@ pub proof fn row_order_is_ignored(
   require are_same_rows(rows, shuffled)
   claim control_word(rows, instruction, step) == control_word(shuffled, instruction, step)
 
-  lemmas.same_bits_are_equal(
+  words.same_bits_are_equal(
     control_word(rows, instruction, step).bits,
     control_word(shuffled, instruction, step).bits,
   )
