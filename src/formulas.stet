@@ -4,7 +4,6 @@
 // Equal Terms always have equal values. The reverse isn't promised, since the algebra is simple.
 part valuation
 
-import ./words
 import ./datapath { Machine }
 
 pub type Term = Int
@@ -157,15 +156,7 @@ pub fn Formulas.bit_and(edit self, sources: [Term]) -> Term {
     }
   }
 
-  if mask == 0 or parts.is_empty() {
-    prove every v: Valuation {
-      if v.fits(self) { mask == v.and_of(sources) }
-    } by {
-      words.same_bits_are_equal(mask, v.and_of(sources))
-    }
-
-    return constant(mask)
-  }
+  if mask == 0 or parts.is_empty() { return constant(mask) }
 
   parts.sort()
   if mask != 0xff { parts.push(constant(mask)) }

@@ -1,5 +1,4 @@
 // The decoder is a list of rows. A row that matches turns its wires on, and nothing turns one off.
-import ./words
 import ./wires { Wire, Wires }
 
 // T0 is the fetch, which is the same for every opcode. Rows belong to T1 through T7.
@@ -71,8 +70,13 @@ pub proof fn row_order_is_ignored(
   require are_same_rows(rows, shuffled)
   claim control_word(rows, instruction, step) == control_word(shuffled, instruction, step)
 
-  words.same_bits_are_equal(
+  same_bits_are_equal(
     control_word(rows, instruction, step).bits,
     control_word(shuffled, instruction, step).bits,
   )
+}
+
+proof fn same_bits_are_equal(one: u64, other: u64) {
+  require every bit in 0..64 { has_bit(one, bit) == has_bit(other, bit) }
+  claim one == other by bits
 }
