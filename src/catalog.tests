@@ -33,6 +33,40 @@ test "one value of the flags is enough to spoil a duplicate" {
   expect kinds_of("name 00 NOP\nxxxxxxx1 x1 T1 carry -> C")[1] == :duplicate(0)
 }
 
+// INC [n] then only tests whether [n]+1 is zero, and B1 tests whether [n] ^ FF is.
+test "with one row gone from the Thrift-8, B1 is a duplicate of what's left of INC [n]" {
+  expect kinds_of(thrift8.text().replace("01xxx1xx xx T2 result -> mem", ""))[0xb1]
+    == :duplicate(0x44)
+}
+
+test "adding A to itself is a duplicate of shifting it left" {
+  expect kinds_of("""
+    name 00 SHL A
+    xxxxxxxx xx T1 A -> left
+    xxxxxxxx xx T1 A -> right
+    xxxxxxx0 xx T1 right<<1 -> result -> A
+    xxxxxxx1 xx T1 left+right -> result -> A
+    xxxxxxxx xx T1 carry -> C
+    """)[1]
+    == :duplicate(0)
+}
+
+test "two stores can swap places, unless it shows when their addresses are the same" {
+  kinds = kinds_of("""
+    name 00 STORE A TWICE
+    name 02 STORE A AND X
+    xxxxxxx0 xx T1 S -> addr
+    xxxxxxx0 xx T2 X -> addr
+    xxxxxxx1 xx T2 X -> addr
+    xxxxxxx1 xx T3 S -> addr
+    xxxxxxx0 xx T1 A -> right -> result -> mem
+    xxxxxx0x xx T2 A -> right -> result -> mem
+    xxxxxx1x xx T2 X -> right -> result -> mem
+    xxxxxxx1 xx T3 A -> right -> result -> mem
+    """)
+  expect kinds[1] == :duplicate(0) and kinds[3] == :hybrid
+}
+
 // Each value of the flags has two bits of the opcode. One loads the flag, and one picks its value.
 test "loading a flag is like doing nothing just when it already had that value" {
   load = each("result -> Z", "carry -> C")

@@ -41,6 +41,12 @@ test "a hybrid's entry names the opcodes that it mixes" {
   expect entry_lines(0x8f)[0].ends_with(", with the same effect as 8C")
 }
 
+// Without the carry, E0 tests whether FF - [n+X] is zero, and B0 whether [n+X] ^ FF is.
+test "a hybrid names an earlier one that gets the same effect by other arithmetic" {
+  decoder = Decoder.parse(thrift8.text().replace("1xxxxxxx xx T5 carry -> C", ""))
+  expect Listing.new(decoder).heading(0xe0).ends_with(", with the same effect as B0")
+}
+
 test "conditions are written briefly" {
   (neither, zero, carry) = (Flags {}, Flags { zero: true }, Flags { carry: true })
   expect condition([zero]) == "Z=1 and C=0"
