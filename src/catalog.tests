@@ -2,7 +2,9 @@ import random
 import ./datapath { Machine }
 import ./decoder { Decoder }
 import ./model { Model, seen_after }
+import ./sequencer { Ending }
 import ./thrift8
+import ./wires { Wire }
 
 fn kinds_of(text: Str) -> List<Kind> {
   decoder = Decoder.parse(text)
@@ -140,6 +142,18 @@ test "a hang is what the model is still running after 30 steps, under any rows" 
   }
 }
 
+// Like `seen_after`, but on the emulator, which is fast enough to try thousands of machines.
+fn run_one(rom: Rom, opcode: u8, before: Machine) -> (Machine, List<u8>, Ending) {
+  var machine = before, output = List<u8>()
+  steps = rom.schedule(Instruction { opcode, flags: before.registers.flags })
+  emulator.execute(edit machine, steps, (pulse, buses) => {
+    if pulse.on.has(:output) { output.push(buses.result) }
+  })
+
+  machine.registers.w = 0
+  (machine, output, steps.ending)
+}
+
 // This doesn't use the formulas, so it would notice a duplicate that they failed to recognize.
 test "on the Thrift-8, duplicates act like their originals, and hybrids like no documented opcode" {
   decoder = thrift8.load()
@@ -150,17 +164,7 @@ test "on the Thrift-8, duplicates act like their originals, and hybrids like no 
   var lookalikes = List.filled(256, decoder.names.keys()), rng = random.new(1)
   for _ in 0..300 {
     before = model.random_machine(edit rng)
-    outcomes = List.filled_by(256, opcode => {
-      var machine = before, output = List<u8>()
-      steps = rom.schedule(Instruction { opcode: u8(opcode), flags: before.registers.flags })
-      emulator.execute(edit machine, steps, (pulse, buses) => {
-        if pulse.on.has(:output) { output.push(buses.result) }
-      })
-
-      machine.registers.w = 0
-      (machine, output, steps.ending)
-    })
-
+    outcomes = List.filled_by(256, opcode => run_one(rom, u8(opcode), before))
     for opcode in 0..256 {
       lookalikes[opcode].retain(other => outcomes[other] == outcomes[opcode])
     }
@@ -170,4 +174,42 @@ test "on the Thrift-8, duplicates act like their originals, and hybrids like no 
     if kind is :duplicate(original) { expect lookalikes[opcode] == [original] }
     if kind is :hybrid { expect (opcode, lookalikes[opcode].size) == (opcode, 0) }
   }
+}
+
+// Two opcodes that the catalog doesn't call alike have to differ on some machine. This names a
+// third of the opcodes, and looks for such a machine for each pair.
+fn check_nothing_is_missed(edit rng: random.Rng, rows: [Row]) {
+  names = Map.of(List.filled_by(100, _ => u8(rng.below(256))), opcode => (opcode, "OP {opcode}"))
+  (catalog, rom) = (Catalog.new(rows, names), Rom.new(rows))
+  var pairs = List<(u8, u8)>()
+  for opcode, kind in catalog.kinds {
+    if kind is not :hybrid { continue }
+    has_twin = catalog.earlier_twin(u8(opcode)) is not none
+    for other in 0..256 {
+      if names.has(u8(other)) or (other < opcode and not has_twin) {
+        pairs.push((u8(opcode), u8(other)))
+      }
+    }
+  }
+
+  for _ in 0..100_000 {
+    if pairs.is_empty() { break }
+    before = model.random_machine(edit rng)
+    pairs.retain(((one, other)) => run_one(rom, one, before) == run_one(rom, other, before))
+  }
+
+  expect pairs == []
+}
+
+test "under any rows, no duplicate or twin is missed" {
+  var rng = random.new(each(0..60))
+  rows = model.random_rows(edit rng)
+  check_nothing_is_missed(edit rng, rows)
+}
+
+test "nor is one missed under rows that only move bytes in and out of memory" {
+  var rng = random.new(each(0..30))
+  moves: List<Wire> = [:s_to_addr, :x_to_addr, :memory_to_right, :pass_right, :load_a, :store]
+  rows = model.random_rows(edit rng, 300).filter(row => moves.any(wire => row.wires.has(wire)))
+  check_nothing_is_missed(edit rng, rows)
 }
