@@ -13,7 +13,8 @@
 3. The order of the rows never matters.
 4. An opcode is called a hang only if its steps repeat without fetching another instruction, and
    every unassigned opcode that does so is called one.
-5. An opcode is called a duplicate only if it always does what the documented one does.
+5. An opcode is called a duplicate only if it always does what the documented one does, and every
+   one that does is called one, or else is marked as too tangled to be sure.
 6. The catalog lists every unassigned opcode once, and what it says is what happens in a run.
 
 ## Other rules that a user would notice
@@ -26,6 +27,9 @@
 - A run takes each of a hang's steps once, and stops where the first would repeat.
 - An unassigned opcode that hangs is a hang, even if a documented one hangs in the same way.
 - A hybrid with the same effect as an earlier hybrid stays a hybrid, and its entry names that one.
+- The work of comparing is limited for a whole catalog, so one tangled pair can leave simpler
+  hybrids marked too. Opcodes with the very same formulas are always matched. The totals list the
+  marked ones, and the exit code is still 0.
 - Effects are compared on the same memory, so an opcode that reads its own byte can still be a
   duplicate.
 - "From rows of" names a few documented opcodes that share the rows. Others may share them too.

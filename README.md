@@ -45,6 +45,10 @@ To invent your own processor, edit the rows. The file's first lines list the tra
     tmp/opcodes rows > tmp/mine.rows
     tmp/opcodes --decoder tmp/mine.rows map
 
+Effects are compared by their values, so A+A is a duplicate of A<<1. With very tangled rows, such as
+six steps that each follow a pointer and store through it, that would take too long. A hybrid that
+may then really be a duplicate, or match another hybrid, is marked "too tangled to be sure".
+
 ## Running a program
 A program is hex bytes with `#` comments, or raw bytes with `--binary`. It's loaded at 00, with
 everything else zero, and runs until it halts or hangs, or for `--limit N` instructions. The output
@@ -79,9 +83,8 @@ stop before anything is printed. They're about the calls that return, so they do
   and heading are checked too. Shuffling the decoder's lines doesn't change that text.
 - "From rows of", `explain`, `map` and the trace are compared with examples.
 - Each documented opcode does what its name says.
-- Each of the Thrift-8's hybrids differs from every documented opcode on some machine. Duplicates
-  are found by comparing simplified formulas, so with your own rows, one that takes deeper algebra
-  to see is listed as a hybrid.
+- No duplicate is missed: on the Thrift-8 and on random rows, each hybrid differs from every
+  documented opcode on some machine. The mark on a tangled hybrid is compared with an example.
 - Reading programs and rows, `--limit` and the exit codes.
 
 ## What's checked at run time

@@ -1,9 +1,11 @@
 // Sorts the unassigned opcodes into duplicates, hybrids and hangs.
+import ./comparer { Comparer, TooTangled }
 import ./datapath { Machine }
 import ./effects { Effect, effect_of, outcome_of }
 import ./emulator { Rom }
 import ./formulas { Formulas, Valuation, every_machine_fits }
 import ./rows { Flags, Instruction, Row, are_same_rows }
+import ./samples
 import ./sequencer { Schedule, schedule }
 
 const all_flags: [Flags; 4] = [
@@ -21,8 +23,17 @@ pub data Behavior { cases: List<Case> }
 
 pub type Kind = documented | duplicate(original: u8) | hybrid | hang
 
-// Both lists have an item for each opcode.
-pub data Catalog { formulas: Formulas, behaviors: List<Behavior>, kinds: List<Kind> }
+// Opcodes with the same effect form a group, whatever their timing, and a hang is alone in its own.
+// An opcode's leader is the first of its group, and is in doubt if a comparison with it gave up.
+pub data Groups { leaders: List<u8> = [], in_doubt: Set<u8> = Set() }
+
+// Each list has an item for each opcode.
+pub data Catalog {
+  formulas: Formulas,
+  behaviors: List<Behavior>,
+  groups: Groups,
+  kinds: List<Kind>,
+}
 
 spec fn can_hang(rows: [Row], opcode: u8) -> Bool {
   any flags: Flags {
@@ -137,33 +148,79 @@ fn from_rom(rom: Rom, names: Map<u8, Text>) -> Catalog {
     every_machine_fits(formulas, machine)
   }
 
-  kinds = List.filled_by(256, opcode => kind_of(behaviors, names, u8(opcode)))
-  prove every machine: Machine {
-    every opcode: u8 {
-      if kinds[opcode] is :duplicate(original) {
-        act_alike(machine, steps_in(rom, opcode, machine), steps_in(rom, original, machine))
-      }
-    }
-  } by {
-    same_effects_act_alike(behaviors, rom, formulas.valuation(machine))
-  }
-
-  Catalog { formulas, behaviors, kinds }
+  groups = group_by_effect(formulas, behaviors, rom)
+  kinds = List.filled_by(256, opcode => kind_of(behaviors, groups, names, u8(opcode)))
+  Catalog { formulas, behaviors, groups, kinds }
 }
 
-proof fn same_effects_act_alike(behaviors: [Behavior], rom: Rom, v: Valuation) {
-  require behaviors.size == 256
-  require every opcode: u8 {
-    behaviors[opcode].describes(v, steps_in(rom, opcode, v.machine))
-  }
-
-  claim every one: u8 {
-    every other: u8 {
-      if behaviors[one].has_same_effect(behaviors[other]) {
-        act_alike(v.machine, steps_in(rom, one, v.machine), steps_in(rom, other, v.machine))
+fn group_by_effect(formulas: Formulas, behaviors: [Behavior], rom: Rom) -> Groups {
+  proved require behaviors.size == 256
+  proved require every v: Valuation {
+    if v.fits(formulas) {
+      every opcode: u8 {
+        behaviors[opcode].describes(v, steps_in(rom, opcode, v.machine))
       }
     }
   }
+
+  // From every starting state, an opcode does what its leader does.
+  claim result.leaders.size == 256
+  claim every opcode: u8 {
+    result.leaders[opcode] == opcode or every machine: Machine {
+      act_alike(
+        machine,
+        steps_in(rom, opcode, machine),
+        steps_in(rom, result.leaders[opcode], machine),
+      )
+    }
+  }
+
+  tried = samples.run_all(rom)
+  var comparer = Comparer.new(formulas), groups = Groups {}
+  for opcode in 0..256 {
+    invariant groups.leaders.size == opcode
+    invariant every v: Valuation {
+      if v.fits(comparer.formulas) {
+        v.fits(formulas) and every at, leader in groups.leaders {
+          leader == at or behaviors[at].acts_like(v, behaviors[leader])
+        }
+      }
+    }
+
+    var leader = u8(opcode)
+    for other in 0..opcode {
+      if groups.leaders[other] != other or tried[other] != tried[opcode] { continue }
+      is_alike = behaviors[opcode].has_same_effect(
+        behaviors[other],
+        edit comparer,
+      ) catch TooTangled(_) {
+        groups.in_doubt.extend([u8(opcode), u8(other)])
+        false
+      }
+
+      if is_alike {
+        leader = u8(other)
+        break
+      }
+    }
+
+    groups.leaders.push(leader)
+  }
+
+  prove every machine: Machine {
+    every opcode: u8 {
+      groups.leaders[opcode] == opcode
+        or act_alike(
+          machine,
+          steps_in(rom, opcode, machine),
+          steps_in(rom, groups.leaders[opcode], machine),
+        )
+    }
+  } by {
+    every_machine_fits(comparer.formulas, machine)
+  }
+
+  groups
 }
 
 spec fn steps_in(rom: Rom, opcode: u8, machine: Machine) -> Schedule {
@@ -210,12 +267,11 @@ fn behavior_of(edit formulas: Formulas, rom: Rom, opcode: u8) -> Behavior {
   Behavior { cases }
 }
 
-fn kind_of(behaviors: [Behavior], names: Map<u8, Text>, opcode: u8) -> Kind {
+fn kind_of(behaviors: [Behavior], groups: Groups, names: Map<u8, Text>, opcode: u8) -> Kind {
   if names.has(opcode) { return :documented }
-  behavior = behaviors[opcode]
-  if behavior.hangs() { return :hang }
+  if behaviors[opcode].hangs() { return :hang }
   for other in 0..256 {
-    if names.has(u8(other)) and behavior.has_same_effect(behaviors[other]) {
+    if names.has(u8(other)) and groups.leaders[other] == groups.leaders[opcode] {
       return :duplicate(u8(other))
     }
   }
@@ -225,17 +281,46 @@ fn kind_of(behaviors: [Behavior], names: Map<u8, Text>, opcode: u8) -> Kind {
 
 // The first opcode before this one that has the same effect.
 pub fn Catalog.earlier_twin(self, opcode: u8) -> u8? {
-  u8(try @behaviors[..opcode].find_where(other => other.has_same_effect(@behaviors[opcode])))
+  leader = @groups.leaders[opcode]
+  if leader == opcode { none } else { leader }
+}
+
+// Whether this is a hybrid that may really have the same effect as an opcode outside its group.
+pub fn Catalog.is_in_doubt(self, opcode: u8) -> Bool {
+  @kinds[opcode] is :hybrid and @groups.in_doubt.has(@groups.leaders[opcode])
 }
 
 fn Behavior.hangs(self) -> Bool { @cases.any(case => case.schedule.ending is :hangs(_)) }
 
 // The timing may differ.
-fn Behavior.has_same_effect(self, other: Behavior) -> Bool {
+fn Behavior.has_same_effect(self, other: Behavior, edit comparer: Comparer) -> Bool {
+  claim every v: Valuation {
+    if v.fits(comparer.formulas) {
+      v.fits(old comparer.formulas) and if succeeds and result { @acts_like(v, other) }
+    }
+  }
+
   for i, case in @cases {
+    invariant every v: Valuation {
+      if v.fits(comparer.formulas) {
+        v.fits(old comparer.formulas) and every done in 0..i {
+          done < other.cases.size and @cases[done].acts_like(v, other.cases[done])
+        }
+      }
+    }
+
     (some(mine), some(theirs)) = (case.effect, other.cases[i].effect) else return false
-    if not mine.is_same(theirs, case.flags) { return false }
+    if not comparer.are_alike(mine, theirs, case.flags) { return false }
   }
 
   true
+}
+
+spec fn Behavior.acts_like(self, v: Valuation, other: Behavior) -> Bool {
+  every i, case in @cases { i < other.cases.size and case.acts_like(v, other.cases[i]) }
+}
+
+spec fn Case.acts_like(self, v: Valuation, other: Case) -> Bool {
+  (some(mine), some(theirs)) = (@effect, other.effect) else return false
+  v.machine.registers.flags != @flags or mine.outcome(v) == theirs.outcome(v)
 }

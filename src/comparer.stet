@@ -1,7 +1,9 @@
-// Decides whether two formulas always have the same value, however differently they're written.
+// Decides whether two effects are always the same, however differently their formulas are written.
 part diagrams
 
-import ./formulas { Formulas, Operator, Term, Valuation, constant }
+import ./effects { Effect, Store, memory_after }
+import ./formulas { Formulas, Operator, Term, Valuation, constant, truth }
+import ./rows { Flags }
 
 // Some comparisons would take hours, so a Comparer gives up once it has made this many selections
 // in all, in under a second and about 100 MB. After that it only knows what it has worked out.
@@ -28,7 +30,93 @@ pub fn Comparer.new(take formulas: Formulas) -> Comparer {
   Comparer { formulas }
 }
 
-pub fn Comparer.are_equal(edit self, one: Term, other: Term) -> Bool {
+// Compares the effects of two instructions that began with these flags.
+pub fn Comparer.are_alike(edit self, one: Effect, other: Effect, flags: Flags) -> Bool {
+  claim every v: Valuation {
+    if v.fits(@formulas) {
+      v.fits(old @formulas)
+        and if succeeds and result and v.machine.registers.flags == flags {
+          one.outcome(v) == other.outcome(v)
+        }
+    }
+  }
+
+  (zero, carry) = (truth(flags.zero), truth(flags.carry))
+  one.halts == other.halts
+    and @are_equal(one.a, other.a)
+    and @are_equal(one.x, other.x)
+    and @are_equal(one.s, other.s)
+    and @are_equal(one.pc, other.pc)
+    and @are_equal(one.zero else zero, other.zero else zero)
+    and @are_equal(one.carry else carry, other.carry else carry)
+    and @send_alike(one, other)
+    and @store_alike(one, other)
+}
+
+fn Comparer.send_alike(edit self, one: Effect, other: Effect) -> Bool {
+  claim every v: Valuation {
+    if v.fits(@formulas) {
+      v.fits(old @formulas) and if succeeds and result { one.sent(v) == other.sent(v) }
+    }
+  }
+
+  if one.outputs.size != other.outputs.size { return false }
+  for at, value in one.outputs {
+    if not @are_equal(value, other.outputs[at]) { return false }
+  }
+
+  true
+}
+
+// The stores may come in any order, or change nothing, so this reads back each address in turn.
+fn Comparer.store_alike(edit self, one: Effect, other: Effect) -> Bool {
+  claim every v: Valuation {
+    if v.fits(@formulas) {
+      v.fits(old @formulas)
+        and if succeeds and result { memory_after(v, one.stores) == memory_after(v, other.stores) }
+    }
+  }
+
+  stores = one.stores + other.stores
+  for at, store in stores {
+    invariant every v: Valuation {
+      if v.fits(@formulas) {
+        v.fits(old @formulas) and every done in stores[..at] {
+          memory_after(v, one.stores)[v.of(done.address)]
+            == memory_after(v, other.stores)[v.of(done.address)]
+        }
+      }
+    }
+
+    mine = one.load(edit @formulas, store.address)
+    theirs = other.load(edit @formulas, store.address)
+    if not @are_equal(mine, theirs) { return false }
+  }
+
+  prove every v: Valuation {
+    if v.fits(@formulas) {
+      every address: u8 {
+        memory_after(v, one.stores)[address] == memory_after(v, other.stores)[address]
+      }
+    }
+  } by {
+    only_stored_bytes_change(v, one.stores)
+    only_stored_bytes_change(v, other.stores)
+  }
+
+  true
+}
+
+proof fn only_stored_bytes_change(v: Valuation, stores: [Store]) {
+  claim every address: u8 {
+    memory_after(v, stores)[address] == v.machine.memory[address]
+      or any store in stores { v.of(store.address) == address }
+  }
+
+  if not stores.is_empty() { only_stored_bytes_change(v, stores[..stores.size - 1]) }
+}
+
+fn Comparer.are_equal(edit self, one: Term, other: Term) -> Bool {
   claim every v: Valuation {
     if v.fits(@formulas) {
       v.fits(old @formulas) and if succeeds and result { v.of(one) == v.of(other) }

@@ -62,19 +62,6 @@ pub fn effect_of(edit formulas: Formulas, schedule: Schedule) -> Effect? {
   effect
 }
 
-// Compares the effects of two instructions that began with these flags.
-pub fn Effect.is_same(self, other: Effect, flags: Flags) -> Bool {
-  claim every v: Valuation {
-    if result and v.machine.registers.flags == flags { @outcome(v) == other.outcome(v) }
-  }
-
-  @with_flags(flags) == other.with_flags(flags)
-}
-
-fn Effect.with_flags(self, flags: Flags) -> Effect {
-  Effect { ..self, zero: @zero else truth(flags.zero), carry: @carry else truth(flags.carry) }
-}
-
 // The AND of the sources whose wires are on.
 fn bus(edit formulas: Formulas, on: Wires, sources: [(Wire, Term)]) -> Term {
   claim every v: Valuation {
@@ -243,7 +230,7 @@ fn alu(edit formulas: Formulas, on: Wires, left: Term, right: Term) -> (Term, Te
 }
 
 // Any of this instruction's own stores may have been to the same address.
-fn Effect.load(self, edit formulas: Formulas, address: Term) -> Term {
+pub fn Effect.load(self, edit formulas: Formulas, address: Term) -> Term {
   claim every v: Valuation {
     if v.fits(formulas) {
       v.fits(old formulas) and v.of(result) == memory_after(v, @stores)[v.of(address)]

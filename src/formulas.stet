@@ -1,7 +1,7 @@
 // Formulas for bytes, in terms of the registers and memory from before an instruction.
 //
 // Each formula is simplified and then stored once, so two that are the same have the same Term.
-// Equal Terms always have equal values. The reverse isn't promised, since the algebra is simple.
+// Equal Terms always have equal values. The reverse isn't so, and takes a Comparer to decide.
 part valuation
 
 import ./datapath { Machine }

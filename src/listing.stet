@@ -85,7 +85,10 @@ fn Listing.totals(self) -> Text {
     @catalog.kinds.count(kind => class_of(kind) == class).with_noun(class.name, class.plural)
   })
 
-  "{@decoder.names.size} documented, {256 - @decoder.names.size} unassigned: {counts.join(", ")}\n"
+  totals = "{@decoder.names.size} documented, {256 - @decoder.names.size} unassigned: {counts.join(", ")}\n"
+  in_doubt = List.filled_by(256, i => u8(i)).filter(opcode => @catalog.is_in_doubt(opcode))
+  if in_doubt.is_empty() { return totals }
+  "{totals}Too tangled to be sure of: {in_doubt.map(opcode => hex.byte(opcode)).join(" ")}\n"
 }
 
 // A heading, and then each way that the opcode can go.
@@ -114,7 +117,8 @@ fn Listing.heading(self, opcode: u8) -> Text {
     :hybrid => {
       twin =
         @catalog.earlier_twin(opcode).map(other => ", with the same effect as {hex.byte(other)}")
-      "hybrid{@parentage(opcode)}{twin else ""}"
+      doubt = if @catalog.is_in_doubt(opcode) { " (too tangled to be sure)" } else { "" }
+      "hybrid{doubt}{@parentage(opcode)}{twin else ""}"
     }
     :hang => {
       hanging =

@@ -47,6 +47,31 @@ test "a hybrid names an earlier one that gets the same effect by other arithmeti
   expect Listing.new(decoder).heading(0xe0).ends_with(", with the same effect as B0")
 }
 
+// Six steps follow pointers through memory that they change. Then 01 doubles X, as 00 does.
+test "a hybrid that's too tangled to compare is marked, and plain duplicates are still found" {
+  var text = """
+    name 00 TANGLE
+    xxxxxxxx xx T7 X -> left
+    xxxxxxxx xx T7 X -> right
+    xxxxxxx0 xx T7 right<<1 -> result -> X
+    xxxxxxx1 xx T7 left+right -> result -> X
+    """
+  for step in 1..=6 {
+    for transfer in ["X -> left", "X -> addr", "mem -> right", "left+right -> result -> X"] {
+      text.add("\nxxxxxxxx xx T{step} {transfer}")
+    }
+
+    text.add("\nxxxxxxxx xx T{step} result -> mem")
+  }
+
+  listing = Listing.new(Decoder.parse(text))
+  expect listing.heading(0x01).starts_with("hybrid (too tangled to be sure), ")
+  expect listing.heading(0x02) == "duplicate of TANGLE (00), with the same timing"
+  expect listing.heading(0x03).starts_with("hybrid (too tangled to be sure), ")
+  expect listing.heading(0x03).ends_with(", with the same effect as 01")
+  expect listing.map().contains("0 hangs\nToo tangled to be sure of: 01 03 05 ")
+}
+
 test "conditions are written briefly" {
   (neither, zero, carry) = (Flags {}, Flags { zero: true }, Flags { carry: true })
   expect condition([zero]) == "Z=1 and C=0"

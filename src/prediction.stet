@@ -32,9 +32,9 @@ spec fn Effect.machine(self, v: Valuation, w: u8) -> Machine {
   }
 }
 
-spec fn Effect.sent(self, v: Valuation) -> [u8] { @outputs.map(term => v.of(term)) }
+pub spec fn Effect.sent(self, v: Valuation) -> [u8] { @outputs.map(term => v.of(term)) }
 
-spec fn memory_after(v: Valuation, stores: [Store]) -> [u8; 256] {
+pub spec fn memory_after(v: Valuation, stores: [Store]) -> [u8; 256] {
   last = stores.last() else return v.machine.memory
   var memory = memory_after(v, stores[..stores.size - 1])
   memory[v.of(last.address)] = v.of(last.value)
