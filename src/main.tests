@@ -185,3 +185,12 @@ test "a reader that goes away ends an endless program" with scenarios {
     expect process.wait_for_exit(1m) == 141
   })
 }
+
+test "a program that's too long is refused without waiting for its end" with scenarios {
+  (command, input) = each(("run --binary -", "x".repeat(257)), ("run -", "00\n".repeat(257)))
+  with_tool(() => {
+    process = start_command(command)
+    process.type_text(input)
+    expect process.wait_for_exit(1m) == 2
+  })
+}
