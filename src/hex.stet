@@ -7,22 +7,15 @@ pub fn parse_byte(word: Str) -> u8? {
 
 pub fn byte(value: u8) -> Text { value.hex(2).upper_ascii() }
 
-pub data BadByte { line_number: Int }
-
-// Reads bytes that are separated by spaces or lines. A # begins a comment.
-pub fn parse_bytes(text: Str) -> List<u8> {
+// Reads bytes that are separated by spaces. A # begins a comment.
+pub fn parse_line(line: Str) -> List<u8>? {
   var bytes = List<u8>()
-  for index, line in text.lines() {
-    for word in line.cut('#').0.words() {
-      bytes.push(parse_byte(word) else fail BadByte { line_number: index + 1 })
-    }
-  }
-
+  for word in line.cut('#').0.words() { bytes.push(try parse_byte(word)) }
   bytes
 }
 
-expect parse_bytes("86 41  # 00 LD A,n\r\n\n\t01") == [0x86, 0x41, 0x01]
-expect parse_bytes("86\n4101") fails BadByte { line_number: 2 }
+expect parse_line("\t86 41  # 00 LD A,n") == [0x86, 0x41]
+expect parse_line("86 4101") is none
 
 test "a byte reads back as it was written" (value: u8) { expect parse_byte(byte(value)) == value }
 

@@ -2,6 +2,7 @@
 import cli
 import io
 import system
+import ./datapath { memory_size }
 import ./decoder { Decoder }
 import ./emulator { Emulator, Program, Rom }
 import ./hex
@@ -66,16 +67,34 @@ fn read_decoder(file: cli.File?) -> Decoder {
   }
 }
 
+// The input may be endless, so this stops as soon as it has more than the memory holds.
 fn read_program(file: cli.FileOrDash, is_binary: Bool) -> Program {
-  var bytes = io.reader_or_stdin(file.path()).read_all() catch e { fail bad_input("{e}") }
-  if not is_binary {
-    bytes = hex.parse_bytes(bytes.utf8_lossy()) catch e {
-      fail bad_input("line {e.line_number} of the program: expected bytes of two hex digits each")
-    }
+  bytes = {
+    var input = io.reader_or_stdin(file.path())
+    if is_binary { read_binary(edit input) } else { read_hex(edit input) }
+  } catch io.Error(e) {
+    fail bad_input("{e}")
   }
 
-  size = bytes.size
-  Program.of(bytes) else fail bad_input("the program has {size} bytes, and the memory holds 256")
+  Program.of(bytes) else fail bad_input("the program has more than the 256 bytes that memory holds")
+}
+
+fn read_binary(edit input: io.Reader) -> List<u8> {
+  _ = input.fill(memory_size + 1)
+  copy input.buffered()
+}
+
+fn read_hex(edit input: io.Reader) -> List<u8> {
+  var bytes = List<u8>(), line_number = 0
+  while bytes.size <= memory_size and input.read_line() is some(line) {
+    line_number += 1
+    more = hex.parse_line(line.utf8_lossy()) else fail bad_input(
+      "line {line_number} of the program: expected bytes of two hex digits each"
+    )
+    bytes.extend(more)
+  }
+
+  bytes
 }
 
 fn run_program(decoder: Decoder, program: Program, options: RunOptions) -> u8 {

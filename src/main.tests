@@ -20,6 +20,7 @@ test "a program prints, halts and reports its registers" with scenarios {
 
     write_file("raw", [u8(0x86), 'k', 0x01])
     expect run_command("run --binary raw").stdout == "k"
+    expect run_command("run -", input: "\u{feff}86 41  # 00 LD A,n\r\n\n\t01").stdout == "A"
     expect run_command("run -", input: "").stderr
       .starts_with("halted at 00 after 1 instruction and 2 steps")
   })
@@ -169,7 +170,10 @@ test "bad input is refused" with scenarios {
       == refused("line 2 of the program: expected bytes of two hex digits each")
     expect run_command("run -", input: "00 ".repeat(256)).exit_code == 0
     expect run_command("run -", input: "00 ".repeat(257))
-      == refused("the program has 257 bytes, and the memory holds 256")
+      == refused("the program has more than the 256 bytes that memory holds")
+    expect run_command("run --binary -", input: "\0".repeat(256)).exit_code == 0
+    expect run_command("run --binary -", input: "\0".repeat(257))
+      == refused("the program has more than the 256 bytes that memory holds")
     expect run_command("run - --limit 0").exit_code == 2
     write_file("bad", "xxxxxxxx xx T0 A -> left")
     expect run_command("-d bad run -")
