@@ -22,6 +22,11 @@ pub const go_to: [Wire; 8] = [
   :go_to_t7,
 ]
 
+// The claims below go by this table, so it has to agree with the wires' names in the rows.
+claim every n in 0..8 {
+  go_to[n].destination == "next" and go_to[n].source.bytes == ['T', '0' + u8(n)]
+}
+
 // One tick of the clock.
 pub data Pulse { step: Step, on: Wires }
 
@@ -55,7 +60,7 @@ pub fn next_step(step: Step, on: Wires) -> Step {
 // Where the counter is after a number of ticks, with no look back at where it has been. It stays at
 // T0 once the instruction has fetched or halted.
 spec fn step_after(rows: [Row], instruction: Instruction, ticks: Int) -> Step {
-  if ticks <= 0 { return first_step }
+  if ticks <= 0 { return 1 }  // T1 follows the fetch.
   step = step_after(rows, instruction, ticks - 1)
   on = control_word(rows, instruction, step)
   if step == fetch_step or on.has(:halt) { fetch_step } else { next_step(step, on) }
