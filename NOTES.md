@@ -6,6 +6,9 @@
   byte. The catalog gives its effect, and the reader judges its use.
 - SPEC.md doesn't say what to call an opcode that hangs for only some values of the flags. Here
   it's a hang, and the catalog says for which values, and what it does for the others.
+- Should a name be allowed a `#`, as in the usual `LD A,#n`? Here `#` begins a comment anywhere, so
+  that name silently becomes `LD A,`. The alternative is to start a comment only at a `#` that
+  stands alone as a word, which would refuse some comments that work today.
 
 ## Rules that must always hold
 1. Documented and accidental opcodes run through exactly the same rows. A name changes nothing.
@@ -19,6 +22,9 @@
 
 ## Other rules that a user would notice
 - Rows see the flags as they were at the fetch, so an instruction can't change its own steps.
+- A line ends with LF or CR LF. A CR alone is a space, so a comment runs on past it.
+- A program is read only until it's too long for the memory. A decoder, and a line of hex, may be
+  any length, and are read to their end.
 - A bus with no source is all ones. With no source for the next step, the counter counts up, and
   goes from T7 to the fetch.
 - If PC or S is loaded and stepped at once, it takes the AND, as a bus does.

@@ -85,7 +85,7 @@ stop before anything is printed. They're about the calls that return, so they do
 - Each documented opcode does what its name says.
 - No duplicate is missed: on the Thrift-8 and on random rows, each hybrid differs from every
   documented opcode on some machine. The mark on a tangled hybrid is compared with an example.
-- Reading programs and rows, `--limit` and the exit codes.
+- Reading and loading programs, reading rows, `--limit` and the exit codes.
 
 ## What's checked at run time
 - A new formula refers only to formulas that already exist. The proof about effects relies on that,
