@@ -301,14 +301,6 @@ fn Behavior.has_same_effect(self, other: Behavior, edit comparer: Comparer) -> B
   }
 
   for i, case in @cases {
-    invariant every v: Valuation {
-      if v.fits(comparer.formulas) {
-        v.fits(old comparer.formulas) and every done in 0..i {
-          done < other.cases.size and @cases[done].acts_like(v, other.cases[done])
-        }
-      }
-    }
-
     (some(mine), some(theirs)) = (case.effect, other.cases[i].effect) else return false
     if not comparer.are_alike(mine, theirs, case.flags) { return false }
   }

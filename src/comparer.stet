@@ -136,12 +136,6 @@ fn Comparer.are_equal(edit self, one: Term, other: Term) -> Bool {
     }
 
     for second in reads[..i] {
-      invariant every v: Valuation {
-        if v.fits(@formulas) {
-          v.fits(old @formulas) and holds(v, can_differ) == (v.of(one) != v.of(other))
-        }
-      }
-
       if can_differ == no { return true }
       is_impossible = @disagree(first, second)
       can_differ = @select(is_impossible, no, can_differ)

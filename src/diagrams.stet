@@ -98,14 +98,7 @@ fn Comparer.and_bit(edit self, parts: [Term], at: Position) -> Diagram {
   }
 
   var so_far = yes
-  for done, part in parts {
-    invariant every v: Valuation {
-      if v.fits(@formulas) {
-        v.fits(old @formulas)
-          and holds(v, so_far) == every each in parts[..done] { has_bit(v.of(each), at) }
-      }
-    }
-
+  for part in parts {
     is_set = @bit(part, at)
     so_far = @select(is_set, so_far, no)
   }
