@@ -1,14 +1,7 @@
 # Notes
 
 ## Open questions
-- SPEC.md has three classes, and doesn't say what makes a hybrid "useful". Here every unassigned
-  opcode that neither hangs nor duplicates a documented one is a hybrid, even if it only skips a
-  byte. The catalog gives its effect, and the reader judges its use.
-- SPEC.md doesn't say what to call an opcode that hangs for only some values of the flags. Here
-  it's a hang, and the catalog says for which values, and what it does for the others.
-- Should a name be allowed a `#`, as in the usual `LD A,#n`? Here `#` begins a comment anywhere, so
-  that name silently becomes `LD A,`. The alternative is to start a comment only at a `#` that
-  stands alone as a word, which would refuse some comments that work today.
+None.
 
 ## Rules that must always hold
 1. Documented and accidental opcodes run through exactly the same rows. A name changes nothing.
@@ -19,12 +12,18 @@
 5. An opcode is called a duplicate only if it always does what the documented one does, and every
    one that does is called one, or else is marked as too tangled to be sure.
 6. The catalog lists every unassigned opcode once, and what it says is what happens in a run.
+7. Under any decoder, assembling the disassembly of any program gives back exactly its bytes.
+8. In an assembled program, each label is the address where the byte after it is loaded, and each
+   instruction is as long as its opcode.
 
 ## Other rules that a user would notice
+- Any accident that's neither a duplicate nor a hang is a hybrid, even if it only skips a byte.
+- An opcode that hangs for only some values of the flags is a hang.
+- In a name, `#` begins a comment, even between quotes. So `LD A,#n` becomes `LD A,`.
 - Rows see the flags as they were at the fetch, so an instruction can't change its own steps.
 - A line ends with LF or CR LF. A CR alone is a space, so a comment runs on past it.
-- A program is read only until it's too long for the memory. A decoder, and a line of hex, may be
-  any length, and are read to their end.
+- A program is read only until it's too long for the memory. A decoder, and a line of hex or of
+  source, may be any length, and are read to their end.
 - A bus with no source is all ones. With no source for the next step, the counter counts up, and
   goes from T7 to the fetch.
 - If PC or S is loaded and stepped at once, it takes the AND, as a bus does.
@@ -39,3 +38,14 @@
 - Effects are compared on the same memory, so an opcode that reads its own byte can still be a
   duplicate.
 - "From rows of" names a few documented opcodes that share the rows. Others may share them too.
+- An opcode is as long as the most bytes that `explain` gives it for any flags: at least 1, and at
+  least 2 if an effect mentions n. So one that always hangs is 1 byte.
+- An instruction that fits two opcodes is a fault, even if only one has the right length. So is one
+  that fits its opcode with two different sets of values. A word is a value only if it's a defined
+  label, so defining `x` can make `ld a,x` fit `ld a,n` as well.
+- A name's own words have to match exactly, even those that look like hex. A quoted `n` is no value.
+- Whatever reads as a label, or as a `?`, `data` or `name` statement, is one, whatever the decoder's
+  names are. `disasm` never writes a name that would define a label.
+- `data` needs a value or a text, though `""` gives no bytes. A label may follow the 256th byte, but
+  using it is a fault. Only a comment may have bytes that aren't UTF-8.
+- Only one fault is reported, and then no warnings are. `data` never gets a warning.
