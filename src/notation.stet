@@ -14,6 +14,13 @@ pub fn length(formulas: Formulas, effect: Effect) -> Int? {
   if base == start(:pc) and 1 <= by <= 8 { Int(by) } else { none }
 }
 
+const separators = ascii_set_where(byte => not byte.is_letter())
+
+// Whether the effect, as it's written, has the word n.
+pub fn mentions_n(formulas: Formulas, effect: Effect) -> Bool {
+  describe(formulas, effect).split_in(separators).has("n")
+}
+
 pub fn describe(formulas: Formulas, effect: Effect) -> Text {
   var changes = List<(Text, Term)>(), writer = Writer {}
   if effect.a != start(:a) { changes.push(("A", effect.a)) }

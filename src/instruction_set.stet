@@ -1,0 +1,27 @@
+// What the assembler and the disassembler need to know about a processor's opcodes.
+import ./catalog { Behavior }
+import ./formulas { Formulas }
+import ./listing { Listing }
+import ./notation
+
+// In bytes, with the opcode.
+pub type Length = Int where it >= 1
+
+pub data InstructionSet { lengths: List<Length> } where lengths.size == 256
+
+pub fn InstructionSet.new(listing: Listing) -> InstructionSet {
+  lengths = listing.catalog.behaviors.map(behavior => length_of(listing.catalog.formulas, behavior))
+  InstructionSet { lengths }
+}
+
+// The most bytes that `explain` gives it for any flags. A jump is given none, but may read n.
+fn length_of(formulas: Formulas, behavior: Behavior) -> Length {
+  var length: Length = 1
+  for case in behavior.cases {
+    effect = case.effect else continue
+    if notation.length(formulas, effect) is some(bytes) { length = max(length, bytes) }
+    if notation.mentions_n(formulas, effect) { length = max(length, 2) }
+  }
+
+  length
+}
