@@ -1,0 +1,117 @@
+// Reads a program's source into labels and statements.
+import ./hex
+import ./tokens
+
+// A label's address plus the offset, or with no label, just the offset.
+pub data Value { label: Text? = none, offset: u8 = 0 }
+
+pub type Statement =
+  | numbered(opcode: u8, operands: List<Value>)
+  | bytes(List<Value>)
+  | named(tokens: List<Text>)  // What this means depends on names and labels that may come later.
+
+// The text has no comment and no outer spaces.
+pub data Line { number: Int, text: Text, label: Text?, statement: Statement? }
+
+// Only the lines that have a label or a statement are kept.
+pub type Source {
+  pub readonly lines: List<Line> = [],
+  pub readonly labels: Set<Text> = Set(),
+  line_count: Int = 0,
+}
+
+pub type Problem = not_utf8
+
+pub data Fault { line_number: Int, problem: Problem }
+
+pub fn Problem.message(self) -> Text {
+  match self {
+    :not_utf8 => "the line isn't UTF-8"
+  }
+}
+
+pub fn Source.new() -> Source { Source {} }
+
+pub fn Source.parse(text: Str) -> Source {
+  var source = Source.new()
+  for line in text.lines() { source.add_line(line) }
+  source
+}
+
+pub fn Source.add_line(edit self, raw: [u8]) {
+  @line_count += 1
+  code = tokens.with_spaces(raw.utf8_lossy()).join("")
+  if not raw.starts_with(code) { fail Fault { line_number: @line_count, problem: :not_utf8 } }
+  if code.trim().is_empty() { return }
+
+  (label, words) = split_label(tokens.split(code))
+  if label is some(defined) { @labels.add(defined) }
+  @lines.push(Line {
+    number: @line_count,
+    text: code.trim(),
+    label,
+    statement: parse_statement(words),
+  })
+}
+
+fn split_label(words: [Text]) -> (Text?, List<Text>) {
+  if words is [first, ":", ..] and is_label(first) {
+    (first, copy words[2..])
+  } else {
+    (none, copy words)
+  }
+}
+
+pub fn is_label(word: Str) -> Bool {
+  word.bytes is ['a'..='z', ..]
+    and word.bytes.all(byte => byte is 'a'..='z' | '0'..='9' | '_')
+    and hex.parse_byte(word) is none
+}
+
+// No name can get in the way of `?` or `data`, which is why any program can be disassembled.
+fn parse_statement(words: [Text]) -> Statement? {
+  if words.is_empty() { return none }
+  if words is ["?", digits, ..]
+      and hex.parse_byte(digits) is some(opcode)
+      and parse_values(words[2..], allows_text: false) is some(operands) {
+    return :numbered(opcode, operands)
+  }
+
+  if words is ["data", _, ..] and parse_values(words[1..], allows_text: true) is some(values) {
+    return :bytes(values)
+  }
+
+  :named(copy words)
+}
+
+fn parse_values(words: [Text], allows_text: Bool) -> List<Value>? {
+  var values = List<Value>(), at = 0
+  while at < words.size {
+    if allows_text and tokens.quoted_text(words[at]) is some(text) {
+      for byte in text.bytes { values.push(Value { offset: byte }) }
+      at += 1
+    } else {
+      (value, size) = try values_at(words[at..]).last()
+      values.push(value)
+      at += size
+    }
+  }
+
+  values
+}
+
+// Each value that these tokens begin with, and how many of them it takes. The longest is last.
+pub fn values_at(words: [Text]) -> List<(Value, Int)> {
+  first = words.first() else return []
+  if (hex.parse_byte(first) else tokens.character(first)) is some(offset) {
+    return [(Value { offset }, 1)]
+  }
+
+  if not is_label(first) { return [] }
+  var values: List<(Value, Int)> = [(Value { label: first }, 1)]
+  if words is [_, "+", digits, ..] and hex.parse_byte(digits) is some(offset) {
+    values.push((Value { label: first, offset }, 3))
+  }
+
+  values
+}
