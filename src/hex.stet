@@ -7,6 +7,8 @@ pub fn parse_byte(word: Str) -> u8? {
 
 pub fn byte(value: u8) -> Text { value.hex(2).upper_ascii() }
 
+pub fn spaced(values: [u8]) -> Text { values.map(value => byte(value)).join(" ") }
+
 // Reads bytes that are separated by spaces. A # begins a comment.
 pub fn parse_line(line: Str) -> List<u8>? {
   var bytes = List<u8>()

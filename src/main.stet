@@ -2,11 +2,14 @@
 import cli
 import io
 import system
+import ./assembler { Assembly }
 import ./datapath { memory_size }
 import ./decoder { Decoder }
 import ./emulator { Emulator, Program, Rom }
 import ./hex
+import ./instruction_set { InstructionSet }
 import ./listing { Class, Listing }
+import ./source { Fault, Source }
 import ./thrift8
 import ./trace
 
@@ -19,6 +22,7 @@ data Options {
 
 type Command =
   | run(program: cli.FileOrDash, RunOptions)  // run a program that's written as hex bytes
+  | asm(source: cli.FileOrDash)               // assemble a program, and print it as hex bytes
   // list the unassigned opcodes, with their effects, transfers and timing
   | catalog(CatalogOptions)
   | explain(opcode: Text)  // describe one opcode, such as 8E, and quote the rows that it fires
@@ -97,6 +101,22 @@ fn read_hex(edit input: io.Reader) -> List<u8> {
   bytes
 }
 
+fn assemble_file(file: cli.FileOrDash, listing: Listing) -> Assembly {
+  assembler.assemble(read_source(file), InstructionSet.new(listing)) catch e {
+    match e {
+      io.Error(reason) => fail bad_input("{reason}")
+      Fault(fault) =>
+        fail bad_input("line {fault.line_number} of the source: {fault.problem.message()}")
+    }
+  }
+}
+
+fn read_source(file: cli.FileOrDash) -> Source {
+  var input = io.reader_or_stdin(file.path()), so_far = Source.new()
+  while input.read_line() is some(line) { so_far.add_line(line) }
+  so_far
+}
+
 fn run_program(decoder: Decoder, program: Program, options: RunOptions) -> u8 {
   rom = Rom.new(decoder.rows)
   var emulator = Emulator.new(program), output = List<u8>()
@@ -133,6 +153,7 @@ fn perform(options: Options) -> u8 {
   decoder = read_decoder(options.decoder)
   match options.command {
     :run(file, run) => return run_program(decoder, read_program(file, run.binary), run)
+    :asm(file) => write(assemble_file(file, Listing.new(decoder)).hex_text())
     :catalog(catalog) => write(Listing.new(decoder).unassigned(catalog.only))
     :explain(digits) => {
       opcode = hex.parse_byte(digits) else fail bad_input("an opcode is two hex digits, such as 8E")

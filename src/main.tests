@@ -198,3 +198,24 @@ test "a program that's too long is refused without waiting for its end" with sce
     expect process.wait_for_exit(1m) == 2
   })
 }
+
+test "asm prints hex that run reads" with scenarios {
+  with_tool(() => {
+    hex_text =
+      run_command("asm -", input: "\u{feff}?8E 41 # both\r\n\n ?01\nend:\ndata 00 \"#\rb\"").stdout
+    expect hex_text
+      == "8E 41   # 00  ?8E 41\n01      # 02  ?01\n00 23 0D 62 # 03  data 00 \"#\rb\"\n"
+    expect run_command("run -", input: hex_text).stdout == "A"
+    expect run_command("asm -", input: "") == CommandResult {}
+  })
+}
+
+test "a fault in the source is refused, with its line" with scenarios {
+  with_tool(() => {
+    expect run_command("asm x") == refused("\"x\": no such file or folder")
+    expect run_command("asm -", input: "?61\n\n?35\n?01\n")
+      == refused("line 3 of the source: opcode 35 is 2 bytes long, but the instruction gives 1")
+    expect run_command("asm -", input: "?10 end\ndata \"{".".repeat(254)}\"\nend:\n")
+      == refused("line 1 of the source: the value with end is 100, which is above FF")
+  })
+}

@@ -20,13 +20,39 @@ pub type Source {
   line_count: Int = 0,
 }
 
-pub type Problem = not_utf8
+pub type Problem =
+  | not_utf8
+  | bad_label(Text)
+  | bad_number
+  | bad_data
+  | unknown_instruction
+  | defined_twice(label: Text)
+  | undefined(label: Text)
+  | too_high(label: Text, total: Int)
+  | wrong_length(opcode: u8, length: Int, given: Int)
+  | too_long
 
 pub data Fault { line_number: Int, problem: Problem }
+
+pub fn Line.fault(self, take problem: Problem) -> Fault { Fault { line_number: @number, problem } }
 
 pub fn Problem.message(self) -> Text {
   match self {
     :not_utf8 => "the line isn't UTF-8"
+    :bad_label(word) => {
+      "{word} isn't a label, which has lower-case letters, digits and _, begins with a letter, and isn't two hex digits"
+    }
+    :bad_number => "expected ?, two hex digits, and values that are separated by spaces"
+    :bad_data => "expected values or double-quoted text after data, separated by spaces"
+    :unknown_instruction => "the instruction fits no opcode's name"
+    :defined_twice(label) => "the label {label} is already defined"
+    :undefined(label) => "the label {label} isn't defined"
+    :too_high(label, total) =>
+      "the value with {label} is {total.hex(3).upper_ascii()}, which is above FF"
+    :wrong_length(opcode, length, given) => {
+      "opcode {hex.byte(opcode)} is {length.with_noun("byte", "bytes")} long, but the instruction gives {given}"
+    }
+    :too_long => "the program has more than the 256 bytes that memory holds"
   }
 }
 
@@ -82,6 +108,16 @@ fn parse_statement(words: [Text]) -> Statement? {
   }
 
   :named(copy words)
+}
+
+// Guesses what was meant by a statement that fits no name.
+pub fn misfit(words: [Text]) -> Problem {
+  match words {
+    [word, ":", ..] if not is_label(word) => :bad_label(word)
+    ["?", ..] => :bad_number
+    ["data", ..] => :bad_data
+    else => :unknown_instruction
+  }
 }
 
 fn parse_values(words: [Text], allows_text: Bool) -> List<Value>? {
