@@ -4,7 +4,8 @@ import ./datapath { memory_size }
 import ./emulator { Program }
 import ./hex
 import ./instruction_set { InstructionSet }
-import ./source { Line, Problem, Source, Value, misfit }
+import ./names { Reading, choose }
+import ./source { Line, Name, Problem, Source, Value }
 
 const bytes_width = 7
 
@@ -28,9 +29,13 @@ pub fn assemble(source: Source, set: InstructionSet) -> Assembly {
 }
 
 fn lay_out(source: Source, set: InstructionSet) -> Layout {
+  names = set.names + source.names
   var layout = Layout {}
   for line in source.lines {
-    placed = place(line, layout.size, set) catch problem { fail line.fault(problem) }
+    placed = place(line, layout.size, names, source.labels, set) catch problem {
+      fail line.fault(problem)
+    }
+
     if line.label is some(label) {
       if layout.labels.has(label) { fail line.fault(:defined_twice(label)) }
       layout.labels[label] = layout.size
@@ -44,12 +49,18 @@ fn lay_out(source: Source, set: InstructionSet) -> Layout {
   layout
 }
 
-fn place(line: Line, address: Int, set: InstructionSet) -> Placed {
+fn place(
+  line: Line,
+  address: Int,
+  names: [Name],
+  labels: Set<Text>,
+  set: InstructionSet,
+) -> Placed {
   statement = line.statement else return Placed { line, address, opcode: none, values: [] }
-  (opcode, operands) = match statement {
+  Reading { opcode, operands } = match statement {
     :bytes(values) => return Placed { line, address, opcode: none, values }
-    :numbered(number, values) => (number, values)
-    :named(words) => fail misfit(words)
+    :numbered(number, values) => Reading { opcode: number, operands: values }
+    :named(words) => choose(words, names, labels, set)
   }
 
   (length, given) = (set.lengths[opcode], 1 + operands.size)

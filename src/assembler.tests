@@ -1,3 +1,4 @@
+import ./decoder { Decoder }
 import ./listing { Listing }
 import ./thrift8
 
@@ -57,5 +58,86 @@ test "a statement that means nothing gets a hint" {
   expect problem_in("ab:") == :bad_label("ab")
   expect problem_in("?10 1") == :bad_number
   expect problem_in(`data "open`) == :bad_data
+  expect problem_in(each("name", "name 69", "name 6 X", "name 69 é", "name 69 # X")) == :bad_name
   expect problem_in(each("FLY", "a: b: ?00")) == :unknown_instruction
+}
+
+test "each of the Thrift-8's names gives its opcode" {
+  for opcode, name in thrift8.load().names {
+    expected: List<u8> = if name.contains("n") { [opcode, 0xab] } else { [opcode] }
+    expect bytes_of(name.replace("n", "aB")) == expected
+  }
+}
+
+test "a value can stand beside a name's own punctuation" {
+  expect bytes_of("LD A , [ t+X ]\nLD A,[t+01]\nLD A,[t+01+X]\nt:LD A,','\nn: JMP n")
+    == [0x84, 6, 0x85, 7, 0x84, 7, 0x86, ',', 0x10, 8]
+}
+
+test "case, and the spaces between words, matter in a name" {
+  expect problem_in(each("halt", "INCA", "IN C A", "INC A A", "JMP", "JMP 1", "JMP00", `JMP "a"`))
+    == :unknown_instruction
+  expect problem_in("JMP n") == :undefined("n")
+  expect problem_in("LD A,[ned+X]") == :undefined("ned")
+}
+
+test "a name can be added anywhere, and for any opcode" {
+  expect bytes_of("RZ x\nx: name 35 RZ n\nname 00 STOP\nSTOP\nHALT") == [0x35, 2, 0, 0]
+  expect bytes_of("name 00 HALT\nname 00 HALT\nHALT") == [0]
+  expect bytes_of("name 35 RZ\nRZ") fails source.Fault {
+    line_number: 2,
+    problem: :wrong_length(0x35, 2, 1),
+  }
+}
+
+test "a name may have quotes, but a # ends it" {
+  expect bytes_of("name 0D EX A,X' # it's\nEX A,X' # it's") == [0x0d]
+  expect bytes_of("name 0D SAY '#'\nSAY '") == [0x0d]
+}
+
+test "an instruction fits just one opcode, whatever their lengths" {
+  expect bytes_of("name 69 JMP 00\nJMP 01") == [0x10, 1]
+  expect bytes_of("name 69 JMP 00\nJMP 00") fails source.Fault {
+    line_number: 2,
+    problem: :two_opcodes(0x10, 0x69),
+  }
+}
+
+test "a word is a value only if it's a defined label" {
+  expect bytes_of("name 69 JMP x\nJMP x") == [0x69]
+  expect bytes_of("name 69 JMP x\nJMP x\nx:") fails source.Fault {
+    line_number: 2,
+    problem: :two_opcodes(0x10, 0x69),
+  }
+}
+
+// Every opcode is four bytes long.
+const long_set = InstructionSet.new(
+  Listing.new(
+    Decoder.parse(
+      "name 01 SUM n+n+n\nxxxxxxxx xx T1 PC+1 -> PC\nxxxxxxxx xx T2 PC+1 -> PC\nxxxxxxxx xx T3 PC+1 -> PC"
+    )
+  )
+)
+
+test "a plus may be the name's or a value's, so long as only one can be meant" {
+  expect bytes_of("SUM a+01+02\na:", long_set) == [1, 4, 1, 2]
+  expect bytes_of("SUM a+01+02+03\na:", long_set) == [1, 5, 2, 3]
+  expect bytes_of("SUM a+01+a+02\na:", long_set) fails source.Fault {
+    line_number: 1,
+    problem: :two_readings(1),
+  }
+}
+
+test "a name that fits in countless ways is refused at once" {
+  expect bytes_of("name 10 {"n+".repeat(150)}\n{"a+01+".repeat(100)}\na:") fails source.Fault {
+    line_number: 2,
+    problem: :wrong_length(0x10, 2, 151),
+  }
+}
+
+test "a name can't take the place of ?, data or a label, but can begin like them" {
+  expect bytes_of("name 41 ?00\nname 10 data n\nname 42 x:\n?00\ndata 07\nx:") == [0, 7]
+  expect bytes_of("name 41 ?A\nname 42 data\nname 49 X: name\n?A\ndata\nX: name")
+    == [0x41, 0x42, 0x49]
 }

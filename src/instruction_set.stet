@@ -3,15 +3,18 @@ import ./catalog { Behavior }
 import ./formulas { Formulas }
 import ./listing { Listing }
 import ./notation
+import ./source { Name }
+import ./tokens
 
 // In bytes, with the opcode.
 pub type Length = Int where it >= 1
 
-pub data InstructionSet { lengths: List<Length> } where lengths.size == 256
+pub data InstructionSet { lengths: List<Length>, names: List<Name> } where lengths.size == 256
 
 pub fn InstructionSet.new(listing: Listing) -> InstructionSet {
   lengths = listing.catalog.behaviors.map(behavior => length_of(listing.catalog.formulas, behavior))
-  InstructionSet { lengths }
+  names = listing.decoder.names.map((opcode, name) => Name { opcode, tokens: tokens.split(name) })
+  InstructionSet { lengths, names }
 }
 
 // The most bytes that `explain` gives it for any flags. A jump is given none, but may read n.

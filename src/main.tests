@@ -213,9 +213,74 @@ test "asm prints hex that run reads" with scenarios {
 test "a fault in the source is refused, with its line" with scenarios {
   with_tool(() => {
     expect run_command("asm x") == refused("\"x\": no such file or folder")
-    expect run_command("asm -", input: "?61\n\n?35\n?01\n")
+    expect run_command("asm -", input: "TEST A\n\n?35\nOUT A\n")
       == refused("line 3 of the source: opcode 35 is 2 bytes long, but the instruction gives 1")
-    expect run_command("asm -", input: "?10 end\ndata \"{".".repeat(254)}\"\nend:\n")
+    expect run_command("asm -", input: "JMP end\ndata \"{".".repeat(254)}\"\nend:\n")
       == refused("line 1 of the source: the value with end is 100, which is above FF")
+  })
+}
+
+test "asm puts each line's address and source in a comment" with scenarios {
+  with_tool(() => {
+    write_file(
+      "count.s",
+      """
+        # Counts the bits that are set in B7.
+        name 69 CLEAR A
+                LD A,b7
+                LD X,'0'     # the count, as a digit
+        loop:   INC X
+                CLEAR A
+                JNZ loop
+                OUT X
+                LD A, [ text+01 ]
+                OUT A
+                HALT
+        text:
+                data '#' 0A "a#b" loop
+        """,
+    )
+    expect run_command("asm count.s") == CommandResult {
+      stdout: """
+        86 B7   # 00  LD A,b7
+        8A 30   # 02  LD X,'0'
+        42      # 04  loop:   INC X
+        69      # 05  CLEAR A
+        14 04   # 06  JNZ loop
+        02      # 08  OUT X
+        85 0E   # 09  LD A, [ text+01 ]
+        01      # 0B  OUT A
+        00      # 0C  HALT
+        23 0A 61 23 62 04 # 0D  data '#' 0A "a#b" loop
+
+        """,
+    }
+  })
+}
+
+const odd_names = """
+  name 00 STOP
+  name 01 PUT
+  name 02 PUT
+  name 10 LD A,#n
+  name 11 ld a,n
+  name 30 SKIP n,n
+  00000000 xx T1 0 -> clock
+  0000xxx1 xx T1 A -> right -> result -> out
+  0000xx1x xx T1 X -> right -> result -> out
+  0001xxxx xx T1 PC -> addr
+  0001xxxx xx T1 mem -> right -> result -> A
+  00x1xxxx xx T1 PC+1 -> PC
+  0011xxxx xx T2 PC+1 -> PC
+  xxxxxxxx xx T2 T0 -> next
+  """
+
+test "asm goes by the decoder's names" with scenarios {
+  with_tool(() => {
+    write_file("mine.rows", odd_names)
+    expect run_command("--decoder mine.rows asm -", input: "ld a,'A'\nSKIP 01,02\nSTOP\n").stdout
+      == "11 41   # 00  ld a,'A'\n30 01 02 # 02  SKIP 01,02\n00      # 05  STOP\n"
+    expect run_command("--decoder mine.rows asm -", input: "ld a,'A'\nSKIP 01,02\nPUT\nSTOP\n")
+      == refused("line 3 of the source: the instruction fits both 01 and 02")
   })
 }

@@ -10,13 +10,16 @@ pub type Statement =
   | bytes(List<Value>)
   | named(tokens: List<Text>)  // What this means depends on names and labels that may come later.
 
+pub data Name { opcode: u8, tokens: List<Text> }
+
 // The text has no comment and no outer spaces.
 pub data Line { number: Int, text: Text, label: Text?, statement: Statement? }
 
-// Only the lines that have a label or a statement are kept.
+// Blank lines aren't kept. A `name` goes in `names`, and leaves its line with no statement.
 pub type Source {
   pub readonly lines: List<Line> = [],
   pub readonly labels: Set<Text> = Set(),
+  pub readonly names: List<Name> = [],
   line_count: Int = 0,
 }
 
@@ -25,7 +28,10 @@ pub type Problem =
   | bad_label(Text)
   | bad_number
   | bad_data
+  | bad_name
   | unknown_instruction
+  | two_opcodes(u8, u8)
+  | two_readings(opcode: u8)
   | defined_twice(label: Text)
   | undefined(label: Text)
   | too_high(label: Text, total: Int)
@@ -44,7 +50,10 @@ pub fn Problem.message(self) -> Text {
     }
     :bad_number => "expected ?, two hex digits, and values that are separated by spaces"
     :bad_data => "expected values or double-quoted text after data, separated by spaces"
+    :bad_name => "expected two hex digits and a name in printable ASCII"
     :unknown_instruction => "the instruction fits no opcode's name"
+    :two_opcodes(one, other) => "the instruction fits both {hex.byte(one)} and {hex.byte(other)}"
+    :two_readings(opcode) => "the instruction fits {hex.byte(opcode)} with different values"
     :defined_twice(label) => "the label {label} is already defined"
     :undefined(label) => "the label {label} isn't defined"
     :too_high(label, total) =>
@@ -72,12 +81,10 @@ pub fn Source.add_line(edit self, raw: [u8]) {
 
   (label, words) = split_label(tokens.split(code))
   if label is some(defined) { @labels.add(defined) }
-  @lines.push(Line {
-    number: @line_count,
-    text: code.trim(),
-    label,
-    statement: parse_statement(words),
-  })
+  name = parse_name(code)
+  statement = if name is none { parse_statement(words) } else { none }
+  if name is some(added) { @names.push(added) }
+  @lines.push(Line { number: @line_count, text: code.trim(), label, statement })
 }
 
 fn split_label(words: [Text]) -> (Text?, List<Text>) {
@@ -92,6 +99,14 @@ pub fn is_label(word: Str) -> Bool {
   word.bytes is ['a'..='z', ..]
     and word.bytes.all(byte => byte is 'a'..='z' | '0'..='9' | '_')
     and hex.parse_byte(word) is none
+}
+
+// As in a decoder, a # ends the name even between quotes.
+fn parse_name(code: Str) -> Name? {
+  (_, words) = split_label(tokens.split(code.cut('#').0))
+  ["name", digits, _, ..] = words else return none
+  if not words.all(word => word.bytes.all(byte => byte is ' '..='~')) { return none }
+  Name { opcode: try hex.parse_byte(digits), tokens: copy words[2..] }
 }
 
 // No name can get in the way of `?` or `data`, which is why any program can be disassembled.
@@ -116,6 +131,7 @@ pub fn misfit(words: [Text]) -> Problem {
     [word, ":", ..] if not is_label(word) => :bad_label(word)
     ["?", ..] => :bad_number
     ["data", ..] => :bad_data
+    ["name", ..] => :bad_name
     else => :unknown_instruction
   }
 }
