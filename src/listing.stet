@@ -121,11 +121,22 @@ fn Listing.heading(self, opcode: u8) -> Text {
       "hybrid{doubt}{@parentage(opcode)}{twin else ""}"
     }
     :hang => {
-      hanging =
-        behavior.cases.filter(case => case.schedule.ending is :hangs(_)).map(case => case.flags)
-      "hang{condition(hanging).map(words => " if {words}") else ""}{@parentage(opcode)}"
+      "hang{condition(@hanging_flags(opcode)).map(words => " if {words}") else ""}{@parentage(opcode)}"
     }
   }
+}
+
+// Says for which flags an opcode hangs, whether or not it's documented, or is none if it never
+// does.
+pub fn Listing.hang_warning(self, opcode: u8) -> Text? {
+  hanging = @hanging_flags(opcode)
+  if hanging.is_empty() { return none }
+  "opcode {hex.byte(opcode)} hangs {condition(hanging).map(words => "if {words}") else "for any flags"}"
+}
+
+fn Listing.hanging_flags(self, opcode: u8) -> List<Flags> {
+  cases = @catalog.behaviors[opcode].cases
+  cases.filter(case => case.schedule.ending is :hangs(_)).map(case => case.flags)
 }
 
 fn Listing.parentage(self, opcode: u8) -> Text {

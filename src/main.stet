@@ -101,14 +101,23 @@ fn read_hex(edit input: io.Reader) -> List<u8> {
   bytes
 }
 
+// The warnings are printed only if there's no fault.
 fn assemble_file(file: cli.FileOrDash, listing: Listing) -> Assembly {
-  assembler.assemble(read_source(file), InstructionSet.new(listing)) catch e {
+  assembly = assembler.assemble(read_source(file), InstructionSet.new(listing)) catch e {
     match e {
       io.Error(reason) => fail bad_input("{reason}")
       Fault(fault) =>
         fail bad_input("line {fault.line_number} of the source: {fault.problem.message()}")
     }
   }
+
+  for placed in assembly.layout.lines {
+    if placed.opcode is some(opcode) and listing.hang_warning(opcode) is some(warning) {
+      io.print_error("opcodes: warning: line {placed.line.number} of the source: {warning}")
+    }
+  }
+
+  assembly
 }
 
 fn read_source(file: cli.FileOrDash) -> Source {

@@ -284,3 +284,30 @@ test "asm goes by the decoder's names" with scenarios {
       == refused("line 3 of the source: the instruction fits both 01 and 02")
   })
 }
+
+test "each instruction that can hang gets a warning, and is still assembled" with scenarios {
+  with_tool(() => {
+    expect run_command("asm -", input: "?8E 41\n?3d end\n?01\nend: HALT\n") == CommandResult {
+      stdout: "8E 41   # 00  ?8E 41\n3D 05   # 02  ?3d end\n01      # 04  ?01\n00      # 05  end: HALT\n",
+      stderr: "opcodes: warning: line 2 of the source: opcode 3D hangs if Z=1\n",
+    }
+
+    expect run_command("asm -", input: "name D7 STICK\nSTICK\ndata D7\nJMP D7\n?D7").stderr.lines()
+      == [
+        "opcodes: warning: line 2 of the source: opcode D7 hangs for any flags",
+        "opcodes: warning: line 5 of the source: opcode D7 hangs for any flags",
+      ]
+    expect run_command("asm -", input: "?D7\nJMP ned")
+      == refused("line 2 of the source: the label ned isn't defined")
+  })
+}
+
+test "a documented opcode that can hang gets a warning too" with scenarios {
+  with_tool(() => {
+    write_file("tiny", "name 00 WAIT\nxxxxxxxx 01 T1 T1 -> next")
+    expect run_command("-d tiny asm -", input: "WAIT") == CommandResult {
+      stdout: "00      # 00  WAIT\n",
+      stderr: "opcodes: warning: line 1 of the source: opcode 00 hangs if Z=0 and C=1\n",
+    }
+  })
+}
