@@ -31,9 +31,10 @@ type Command =
 
 data RunOptions {
   binary: Bool,   // read the program as raw bytes
+  source: Bool,   // read the program as source, and assemble it
   trace: Bool,    // print each step and its buses, in place of the program's output
   limit: Limit?,  // stop after N instructions
-}
+} where not (source and binary), "--source can't be used with --binary"
 
 data CatalogOptions {
   only: Class?,  // list just one class
@@ -161,7 +162,15 @@ fn run_program(decoder: Decoder, program: Program, options: RunOptions) -> u8 {
 fn perform(options: Options) -> u8 {
   decoder = read_decoder(options.decoder)
   match options.command {
-    :run(file, run) => return run_program(decoder, read_program(file, run.binary), run)
+    :run(file, run) => {
+      program = if run.source {
+        assemble_file(file, Listing.new(decoder)).program
+      } else {
+        read_program(file, run.binary)
+      }
+
+      return run_program(decoder, program, run)
+    }
     :asm(file) => write(assemble_file(file, Listing.new(decoder)).hex_text())
     :catalog(catalog) => write(Listing.new(decoder).unassigned(catalog.only))
     :explain(digits) => {

@@ -3,6 +3,7 @@ import server/scenarios { CommandResult, run_command, start_command, write_file 
 
 const hello: [u8] = embed "../examples/hello.hex"
 const count_bits: [u8] = embed "../examples/count-bits.hex"
+const count_bits_source: [u8] = embed "../examples/count-bits.s"
 
 fn with_tool(scene: fn()) { scenarios.run(main, autostart: false, files: [], scene) }
 
@@ -309,5 +310,53 @@ test "a documented opcode that can hang gets a warning too" with scenarios {
       stdout: "00      # 00  WAIT\n",
       stderr: "opcodes: warning: line 1 of the source: opcode 00 hangs if Z=0 and C=1\n",
     }
+  })
+}
+
+test "the counting example's source runs just as its hex does" with scenarios {
+  with_tool(() => {
+    write_file("count.hex", count_bits)
+    write_file("count.s", count_bits_source)
+    options = each("", " --trace", " --limit 5")
+    expect run_command("run --source count.s{options}") == run_command("run count.hex{options}")
+  })
+}
+
+test "a program can patch itself through a label" with scenarios {
+  with_tool(() => {
+    text = """
+              CALL print
+              LD A,second
+              ST A,[patch+01]
+              CALL print
+              HALT
+      print:  LD X,00
+      patch:  LD A,[first+X]
+              RZ 00            # 35 returns if Z is set, and else skips a byte
+              OUT A
+              INC X
+              JMP patch
+      first:  data "Hello, " 00
+      second: data "Thrift #8" 0A 00
+      name 35 RZ n
+      """
+    ran = run_command("run --source -", input: text)
+    expect ran.exit_code == 0 and ran.stdout == "Hello, Thrift #8\n"
+    expect ran.stderr.starts_with("halted at 08 ")
+  })
+}
+
+test "run --source has asm's warnings and faults, and isn't for raw bytes" with scenarios {
+  with_tool(() => {
+    expect run_command("run --source -", input: "?D7") == CommandResult {
+      exit_code: 1,
+      stderr: run_command("asm -", input: "?D7").stderr + run_command("run -", input: "D7").stderr,
+    }
+
+    expect run_command("run --source -", input: "OUT A\nFLY")
+      == refused("line 2 of the source: the instruction fits no opcode's name")
+    both = run_command("run --source --binary -", input: "HALT")
+    expect both.exit_code == 2 and both.stdout == ""
+    expect both.stderr.contains("--source can't be used with --binary")
   })
 }
