@@ -17,7 +17,15 @@ pub data Layout { lines: List<Placed> = [], labels: Map<Text, Int> = Map(), size
 pub data Assembly { layout: Layout, program: Program }
 
 pub fn assemble(source: Source, set: InstructionSet) -> Assembly {
-  layout = lay_out(source, set)
+  layout = lay_out(source, set) catch fault {
+    // Such a source may not have been read to its end, and so may only seem to lack a definition.
+    if source.is_too_long() and fault.problem != :too_long {
+      fail source.lines[source.lines.size - 1].fault(:too_long)
+    }
+
+    fail fault
+  }
+
   var program = List<u8>()
   for placed in layout.lines {
     for value in placed.values {

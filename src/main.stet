@@ -121,9 +121,10 @@ fn assemble_file(file: cli.FileOrDash, listing: Listing) -> Assembly {
   assembly
 }
 
+// This input may be endless too.
 fn read_source(file: cli.FileOrDash) -> Source {
   var input = io.reader_or_stdin(file.path()), so_far = Source.new()
-  while input.read_line() is some(line) { so_far.add_line(line) }
+  while not so_far.is_too_long() and input.read_line() is some(line) { so_far.add_line(line) }
   so_far
 }
 

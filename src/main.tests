@@ -360,3 +360,24 @@ test "run --source has asm's warnings and faults, and isn't for raw bytes" with 
     expect both.stderr.contains("--source can't be used with --binary")
   })
 }
+
+test "a source that's too long is refused without waiting for its end" with scenarios {
+  with_tool(() => {
+    process = start_command(each("asm -", "run --source -"))
+    process.type_text("NOP\n".repeat(257))
+    expect process.wait_for_exit(1m) == 2
+  })
+}
+
+test "a source that's too long isn't blamed for what its unread lines define" with scenarios {
+  with_tool(() => {
+    too_long = "of the source: the program has more than the 256 bytes that memory holds"
+    expect run_command("asm -", input: "JMP end\n".repeat(300) + "end:")
+      == refused("line 257 {too_long}")
+    expect run_command("asm -", input: "JMP 00\n".repeat(300)) == refused("line 129 {too_long}")
+    expect run_command(
+      "asm -",
+      input: "NOP\ndata \"\"\nname 69 X\n\n".repeat(256) + "end:",
+    ).exit_code == 0
+  })
+}

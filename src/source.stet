@@ -1,4 +1,5 @@
 // Reads a program's source into labels and statements.
+import ./datapath { memory_size }
 import ./hex
 import ./tokens
 
@@ -21,6 +22,7 @@ pub type Source {
   pub readonly labels: Set<Text> = Set(),
   pub readonly names: List<Name> = [],
   line_count: Int = 0,
+  lines_with_bytes: Int = 0,
 }
 
 pub type Problem =
@@ -83,9 +85,13 @@ pub fn Source.add_line(edit self, raw: [u8]) {
   if label is some(defined) { @labels.add(defined) }
   name = parse_name(code)
   statement = if name is none { parse_statement(words) } else { none }
+  if statement is not none and statement != :bytes([]) { @lines_with_bytes += 1 }
   if name is some(added) { @names.push(added) }
   @lines.push(Line { number: @line_count, text: code.trim(), label, statement })
 }
+
+// Whether it can't fit in the memory, whatever its statements mean and whatever lines follow.
+pub fn Source.is_too_long(self) -> Bool { @lines_with_bytes > memory_size }
 
 fn split_label(words: [Text]) -> (Text?, List<Text>) {
   if words is [first, ":", ..] and is_label(first) {
