@@ -5,6 +5,7 @@ import ./hex
 import ./lineage
 import ./notation
 import ./rows { Flags }
+import ./sequencer { Schedule }
 import ./trace
 import ./transfers
 
@@ -22,6 +23,9 @@ table class_of(kind: Kind) -> Class? {
   :hybrid       => :hybrid
   :hang         => :hang
 }
+
+// One way that an opcode can go. The summary has its condition, timing and effect.
+pub data Way { summary: Text, schedule: Schedule }
 
 pub data Listing { decoder: Decoder, catalog: Catalog, fired_rows: List<Set<Int>> }
 
@@ -93,13 +97,10 @@ fn Listing.totals(self) -> Text {
 
 // A heading, and then each way that the opcode can go.
 fn Listing.entry(self, opcode: u8) -> Text {
-  cases = @catalog.behaviors[opcode].cases
   var text = "{hex.byte(opcode)}  {@heading(opcode)}\n"
-  for i, case in cases {
-    if cases[..i].any(earlier => earlier.schedule == case.schedule) { continue }
-    alike = cases.filter(other => other.schedule == case.schedule).map(other => other.flags)
-    text.add("    {condition(alike).map(words => "if {words}, ") else ""}{@outcome(case)}\n")
-    for pulse in case.schedule.pulses {
+  for way in @ways(opcode) {
+    text.add("    {way.summary}\n")
+    for pulse in way.schedule.pulses {
       text.add("      T{pulse.step}  {transfers.describe(pulse.on)}\n")
     }
   }
@@ -107,7 +108,20 @@ fn Listing.entry(self, opcode: u8) -> Text {
   text
 }
 
-fn Listing.heading(self, opcode: u8) -> Text {
+pub fn Listing.ways(self, opcode: u8) -> List<Way> {
+  cases = @catalog.behaviors[opcode].cases
+  var ways = List<Way>()
+  for i, case in cases {
+    if cases[..i].any(earlier => earlier.schedule == case.schedule) { continue }
+    alike = cases.filter(other => other.schedule == case.schedule).map(other => other.flags)
+    summary = "{condition(alike).map(words => "if {words}, ") else ""}{@outcome(case)}"
+    ways.push(Way { summary, schedule: case.schedule })
+  }
+
+  ways
+}
+
+pub fn Listing.heading(self, opcode: u8) -> Text {
   behavior = @catalog.behaviors[opcode]
   match @catalog.kinds[opcode] {
     :documented => "documented as {@name(opcode)}"

@@ -5,6 +5,7 @@ import system
 import ./assembler { Assembly }
 import ./datapath { memory_size }
 import ./decoder { Decoder }
+import ./disassembler { disassemble }
 import ./emulator { Emulator, Program, Rom }
 import ./hex
 import ./instruction_set { InstructionSet }
@@ -21,8 +22,9 @@ data Options {
 }
 
 type Command =
-  | run(program: cli.FileOrDash, RunOptions)  // run a program that's written as hex bytes
-  | asm(source: cli.FileOrDash)               // assemble a program, and print it as hex bytes
+  | run(program: cli.FileOrDash, RunOptions)        // run a program that's written as hex bytes
+  | asm(source: cli.FileOrDash)                     // assemble a program, and print it as hex bytes
+  | disasm(program: cli.FileOrDash, DisasmOptions)  // print a program as source
   // list the unassigned opcodes, with their effects, transfers and timing
   | catalog(CatalogOptions)
   | explain(opcode: Text)  // describe one opcode, such as 8E, and quote the rows that it fires
@@ -35,6 +37,10 @@ data RunOptions {
   trace: Bool,    // print each step and its buses, in place of the program's output
   limit: Limit?,  // stop after N instructions
 } where not (source and binary), "--source can't be used with --binary"
+
+data DisasmOptions {
+  binary: Bool,  // read the program as raw bytes
+}
 
 data CatalogOptions {
   only: Class?,  // list just one class
@@ -173,6 +179,10 @@ fn perform(options: Options) -> u8 {
       return run_program(decoder, program, run)
     }
     :asm(file) => write(assemble_file(file, Listing.new(decoder)).hex_text())
+    :disasm(file, disasm) => {
+      (program, listing) = (read_program(file, disasm.binary), Listing.new(decoder))
+      write(disassemble(program, listing, InstructionSet.new(listing)))
+    }
     :catalog(catalog) => write(Listing.new(decoder).unassigned(catalog.only))
     :explain(digits) => {
       opcode = hex.parse_byte(digits) else fail bad_input("an opcode is two hex digits, such as 8E")

@@ -381,3 +381,52 @@ test "a source that's too long isn't blamed for what its unread lines define" wi
     ).exit_code == 0
   })
 }
+
+test "disasm prints source, and explains each accident" with scenarios {
+  with_tool(() => {
+    expect run_command("disasm -", input: "86 0a 69 84 20 35 00 87 20 2C 34 38\n").stdout.lines()
+      == [
+        "LD A,0A         # 00  86 0A",
+        "?69             # 02  69  hybrid, from rows of DEC A (49) + TEST A (61)",
+        "                #     3 steps, 1 byte: A = A & (A-1); Z = (new A == 0)",
+        "LD A,[20+X]     # 03  84 20",
+        "?35 00          # 05  35 00  hybrid, from rows of JZ n (11) + RET (34)",
+        "                #     if Z=0, 2 steps, 2 bytes: no effect",
+        "                #     if Z=1, 4 steps: S = S+1; PC = [S]",
+        "?87 20          # 07  87 20  duplicate of LD A,[n+X] (84), with the same timing",
+        "                #     5 steps, 2 bytes: A = [n + X]; Z = (new A == 0)",
+        "?2C             # 09  2C  hang, from rows of POP X (26) + PUSH X (2A)",
+        "                #     repeats T1 for ever",
+        "RET             # 0A  34",
+        "data 38         # 0B  38",
+      ]
+  })
+}
+
+test "disasm writes a number where a name wouldn't assemble back" with scenarios {
+  with_tool(() => {
+    write_file("mine.rows", odd_names)
+    printed =
+      run_command("--decoder mine.rows disasm -", input: "10 41 11 42 01 02 30 0A 0B 00 30 0C\n")
+    expect printed.stdout.lines() == [
+      "?10 41          # 00  10 41",
+      "ld a,42         # 02  11 42",
+      "?01             # 04  01",
+      "?02             # 05  02",
+      "SKIP 0A,0B      # 06  30 0A 0B",
+      "STOP            # 09  00",
+      "data 30 0C      # 0A  30 0C",
+    ]
+  })
+}
+
+test "disasm reads a program as run does" with scenarios {
+  with_tool(() => {
+    write_file("raw", [u8(0x86), 'k', 0x35])
+    expect run_command("disasm --binary raw")
+      == CommandResult { stdout: "LD A,6B         # 00  86 6B\ndata 35         # 02  35\n" }
+    expect run_command("disasm -", input: "") == CommandResult {}
+    bad = each("00\nzz", "00 ".repeat(257))
+    expect run_command("disasm -", input: bad) == run_command("run -", input: bad)
+  })
+}
