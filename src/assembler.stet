@@ -16,7 +16,68 @@ pub data Layout { lines: List<Placed> = [], labels: Map<Text, Int> = Map(), size
 
 pub data Assembly { layout: Layout, program: Program }
 
+// Where a line begins, if each line's bytes follow those of the one before.
+spec fn size_of(lines: [Placed]) -> Int { lines.sum(placed => placed.values.size) }
+
+// It has the source's lines in order from 00, with no gaps, and each label is its line's address.
+spec fn Layout.places(self, lines: [Line], set: InstructionSet) -> Bool {
+  @lines.size == lines.size and @size == size_of(@lines) and every at, placed in @lines {
+    placed.line == lines[at]
+      and placed.address == size_of(@lines[..at])
+      and placed.address + placed.values.size <= @size
+      and placed.gives_its_statement(set)
+      and if placed.line.label is some(label) { @labels.get(label) == placed.address }
+  }
+}
+
+// Which opcode and values a name stands for is left to the tests.
+spec fn Placed.gives_its_statement(self, set: InstructionSet) -> Bool {
+  statement = @line.statement else return @values.size == 0
+  match statement {
+    :bytes(values) => @values == values
+    :numbered(opcode, operands) => @is_whole(opcode, set) and @values[1..] == operands
+    :named(_) => @opcode is some(opcode) and @is_whole(opcode, set)
+  }
+}
+
+spec fn Placed.is_whole(self, opcode: u8, set: InstructionSet) -> Bool {
+  @opcode == opcode
+    and @values.size == set.lengths[opcode]
+    and @values[0] == Value { offset: opcode }
+}
+
+// The sum is exact, so a value never wraps round.
+spec fn stands_for(value: Value, byte: u8, labels: Map<Text, Int>) -> Bool {
+  label = value.label else return byte == value.offset
+  labels.get(label) is some(address) and byte == address + value.offset
+}
+
+spec fn Placed.is_in(self, program: [u8], labels: Map<Text, Int>) -> Bool {
+  @address >= 0
+    and @address + @values.size <= program.size
+    and every at, value in @values { stands_for(value, program[@address + at], labels) }
+}
+
 pub fn assemble(source: Source, set: InstructionSet) -> Assembly {
+  claim if succeeds { result.layout.places(source.lines, set) }
+
+  // The program is just the lines' bytes, and each is where the layout and its labels say.
+  claim if succeeds {
+    result.program.size == result.layout.size
+      and every placed in result.layout.lines { placed.is_in(result.program, result.layout.labels) }
+  }
+
+  // The next line begins just as far after an instruction as the opcode that's loaded there is
+  // long.
+  claim if succeeds {
+    every at, line in source.lines {
+      if line.statement is some(statement) and statement is not :bytes(_) {
+        size_of(result.layout.lines[..at + 1]) - size_of(result.layout.lines[..at])
+          == set.lengths[result.program[size_of(result.layout.lines[..at])]]
+      }
+    }
+  }
+
   layout = lay_out(source, set) catch fault {
     // Such a source may not have been read to its end, and so may only seem to lack a definition.
     if source.is_too_long() and fault.problem != :too_long {
@@ -27,7 +88,10 @@ pub fn assemble(source: Source, set: InstructionSet) -> Assembly {
   }
 
   var program = List<u8>()
-  for placed in layout.lines {
+  for at, placed in layout.lines {
+    invariant program.size == size_of(layout.lines[..at])
+    invariant every done in layout.lines[..at] { done.is_in(program, layout.labels) }
+
     for value in placed.values {
       program.push(resolve(value, layout.labels) catch problem { fail placed.line.fault(problem) })
     }
@@ -37,9 +101,15 @@ pub fn assemble(source: Source, set: InstructionSet) -> Assembly {
 }
 
 fn lay_out(source: Source, set: InstructionSet) -> Layout {
+  claim if succeeds {
+    result.places(source.lines, set) and result.size <= memory_size
+  }
+
   names = set.names + source.names
   var layout = Layout {}
-  for line in source.lines {
+  for at, line in source.lines {
+    invariant layout.places(source.lines[..at], set) and layout.size <= memory_size
+
     placed = place(line, layout.size, names, source.labels, set) catch problem {
       fail line.fault(problem)
     }
@@ -64,6 +134,10 @@ fn place(
   labels: Set<Text>,
   set: InstructionSet,
 ) -> Placed {
+  claim if succeeds {
+    result.line == line and result.address == address and result.gives_its_statement(set)
+  }
+
   statement = line.statement else return Placed { line, address, opcode: none, values: [] }
   Reading { opcode, operands } = match statement {
     :bytes(values) => return Placed { line, address, opcode: none, values }

@@ -56,6 +56,8 @@ pub type Program = List<u8> where it.size <= memory_size
 
 // Loads the program at address 0. Everything else starts as zero.
 pub fn Emulator.new(program: Program) -> Emulator {
+  claim every address, byte in program { result.machine.memory[address] == byte }
+
   var machine = Machine {}
   machine.memory[..program.size].copy_from(program)
   Emulator { machine }
