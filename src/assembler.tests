@@ -1,3 +1,4 @@
+import random
 import ./decoder { Decoder }
 import ./listing { Listing }
 import ./thrift8
@@ -140,4 +141,28 @@ test "a name can't take the place of ?, data or a label, but can begin like them
   expect bytes_of("name 41 ?00\nname 10 data n\nname 42 x:\n?00\ndata 07\nx:") == [0, 7]
   expect bytes_of("name 41 ?A\nname 42 data\nname 49 X: name\n?A\ndata\nX: name")
     == [0x41, 0x42, 0x49]
+}
+
+// This covers what the claims leave out: reading the text, and matching the names.
+test "a random program with a label on each line has the bytes that it was written from" {
+  var rng = random.new(each(0..30))
+  names = thrift8.load().names
+  opcodes = List.filled_by(1 + rng.below(120), _ => u8(rng.below(256)))
+  var text = "", expected = List<u8>()
+  for at, opcode in opcodes {
+    target = rng.below(opcodes.size + 1)
+    offset = u8(rng.below(16))
+    value = "at{target} +{hex.byte(offset).lower_ascii()}"
+    expected.push(opcode)
+    var statement = "?{hex.byte(opcode)}"
+    if thrift8_set.lengths[opcode] == 2 {
+      expected.push(u8(opcodes[..target].sum(earlier => thrift8_set.lengths[earlier]) + offset))
+      statement.add(" {value}")
+    }
+
+    if names.get(opcode) is some(name) { statement = name.replace("n", value) }
+    text.add("at{at}:{["", " ", "\n", " # it's\n\t"][rng.below(4)]}{statement}\n")
+  }
+
+  expect bytes_of("{text}at{opcodes.size}:") == expected
 }

@@ -38,5 +38,23 @@ expect_text out '24 duplicates, 134 hybrids, 20 hangs'
 expect_exit 0 "$PROGRAM" --decoder large.rows map
 "$PROGRAM" map | diff - out
 
+# A full memory comes back from its disassembly, under that decoder too.
+for first in 0 1; do
+  awk -v first=$first 'BEGIN { for (i = 0; i < 256; i++) printf "%02X\n", (first + i) % 256 }' > all.hex
+  "$PROGRAM" --decoder large.rows disasm all.hex > all.s
+  expect_exit 0 "$PROGRAM" --decoder large.rows asm all.s
+  sed 's/#.*//' out | tr -s ' ' '\n' | diff - all.hex
+done
+
+# A source may have any number of labels and names, but an endless program is refused.
+awk 'BEGIN {
+  for (i = 0; i < 128; i++) print "at" i ": GO" i " at" i "+01"
+  for (i = 0; i < 50000; i++) print "to" i ": name 10 GO" i " n"
+}' > large.s
+expect_exit 0 "$PROGRAM" asm large.s
+expect_text out '10 FF   # FE  at127: GO127 at127+01'
+expect_exit 2 sh -c 'yes NOP | "$0" asm -' "$PROGRAM"
+expect_text err 'line 257 of the source'
+
 expect_exit 0 "$PROGRAM" --help
 expect_text out usage
