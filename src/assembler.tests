@@ -48,6 +48,12 @@ test "a value is at most FF" {
 
 test "a program is at most 256 bytes" {
   expect bytes_of("{filler(254)}\n?10 00\nend: data \"\"").size == 256
+  expect bytes_of(filler(256)).size == 256
+  expect bytes_of(filler(each(257, 100_000))) fails source.Fault {
+    line_number: 1,
+    problem: :too_long,
+  }
+
   expect bytes_of("{filler(255)}\n?10 00\n?00") fails source.Fault {
     line_number: 2,
     problem: :too_long,
@@ -131,9 +137,9 @@ test "a plus may be the name's or a value's, so long as only one can be meant" {
 }
 
 test "a name that fits in countless ways is refused at once" {
-  expect bytes_of("name 10 {"n+".repeat(150)}\n{"a+01+".repeat(100)}\na:") fails source.Fault {
+  expect bytes_of("name 10 {"n+".repeat(600)}\n{"a+01+".repeat(400)}\na:") fails source.Fault {
     line_number: 2,
-    problem: :wrong_length(0x10, 2, 151),
+    problem: :wrong_length(0x10, 2, 601),
   }
 }
 

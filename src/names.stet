@@ -4,28 +4,28 @@ import ./source { Name, Problem, Value, misfit, values_at }
 
 pub data Reading { opcode: u8, operands: List<Value> }
 
-// A way to fit the start of a name, and how many of the instruction's tokens it has used.
-data Partial { used: Int, operands: List<Value> }
+// The size is how many bytes the name gives. If that's wrong for the opcode, there are no operands.
+data Fit { opcode: u8, size: Int, operands: List<Value> }
 
-// The reading that's returned may still have the wrong length, if they all do.
 pub fn choose(words: [Text], names: [Name], labels: Set<Text>, set: InstructionSet) -> Reading {
-  found = names.flat_map(name => readings(words, name, label => labels.has(label)))
-  first = found.first() else fail why_none_fits(words, names, labels)
+  found = names.flat_map(name => fits(words, name, set, label => labels.has(label)))
+  first = found.first() else fail why_none_fits(words, names, labels, set)
   if found.first_where(other => other.opcode != first.opcode) is some(other) {
     fail Problem.two_opcodes(first.opcode, other.opcode)
   }
 
-  whole = found.filter(reading => 1 + reading.operands.size == set.lengths[first.opcode])
-  chosen = whole.first() else return first
+  length = set.lengths[first.opcode]
+  whole = found.filter(fit => fit.size == length)
+  chosen = whole.first() else fail Problem.wrong_length(first.opcode, length, first.size)
   if whole.any(other => other != chosen) { fail Problem.two_readings(chosen.opcode) }
-  chosen
+  Reading { opcode: chosen.opcode, operands: chosen.operands }
 }
 
 // If a name would fit with more labels defined, the likely fault is a misspelled label.
-fn why_none_fits(words: [Text], names: [Name], labels: Set<Text>) -> Problem {
+fn why_none_fits(words: [Text], names: [Name], labels: Set<Text>, set: InstructionSet) -> Problem {
   for name in names {
-    for reading in readings(words, name, _ => true) {
-      for value in reading.operands {
+    for fit in fits(words, name, set, _ => true) {
+      for value in fit.operands {
         if value.label is some(label) and not labels.has(label) { return :undefined(label) }
       }
     }
@@ -34,30 +34,36 @@ fn why_none_fits(words: [Text], names: [Name], labels: Set<Text>) -> Problem {
   misfit(words)
 }
 
-// `a+01` may be one value or two, so a name with many n's could fit in countless ways. Two are
-// enough to show that it's ambiguous, so no more are kept that have used the same tokens.
-fn readings(words: [Text], name: Name, is_defined: fn(Str) -> Bool) -> List<Reading> {
-  var partials: List<Partial> = [Partial { used: 0, operands: [] }]
+// A way to fit the start of a name, and how many of the instruction's tokens it has used.
+data Partial { used: Int, operands: List<Value> }
+
+// `a+01` may be one value or two, so a name with many n's could fit in countless ways. Such a name
+// is too long for any opcode, and leaving out its operands makes those ways all the same.
+fn fits(words: [Text], name: Name, set: InstructionSet, is_defined: fn(Str) -> Bool) -> List<Fit> {
+  size = 1 + name.tokens.count(token => token == "n")
+  is_whole = size == set.lengths[name.opcode]
+  var partials = Set.of([Partial { used: 0, operands: [] }])
   for token in name.tokens {
-    var next = List<Partial>()
+    var next = Set<Partial>()
     for Partial { used, operands } in partials {
       if token != "n" {
-        if words.get(used) == token { next.push(Partial { used: used + 1, operands }) }
+        if words.get(used) == token { next.add(Partial { used: used + 1, operands }) }
         continue
       }
 
-      for (value, size) in values_at(words[used..]) {
+      for (value, taken) in values_at(words[used..]) {
         if value.label is some(label) and not is_defined(label) { continue }
-        if next.count(other => other.used == used + size) < 2 {
-          next.push(Partial { used: used + size, operands: operands + [value] })
-        }
+        next.add(Partial {
+          used: used + taken,
+          operands: if is_whole { copy operands + [value] } else { [] },
+        })
       }
     }
 
+    if next.is_empty() { return [] }
     partials = next
   }
 
-  partials
-    .filter(partial => partial.used == words.size)
-    .map(partial => Reading { opcode: name.opcode, operands: partial.operands })
+  finished = partials.keys().filter(partial => partial.used == words.size)
+  finished.map(partial => Fit { opcode: name.opcode, size, operands: partial.operands })
 }

@@ -146,7 +146,9 @@ fn parse_values(words: [Text], allows_text: Bool) -> List<Value>? {
   var values = List<Value>(), at = 0
   while at < words.size {
     if allows_text and tokens.quoted_text(words[at]) is some(text) {
-      for byte in text.bytes { values.push(Value { offset: byte }) }
+      // This much is enough to get a long text refused, and a Value takes far more room than a
+      // byte.
+      for byte in text.bytes.first_items(memory_size + 1) { values.push(Value { offset: byte }) }
       at += 1
     } else {
       (value, size) = try values_at(words[at..]).last()
