@@ -38,8 +38,7 @@ None.
 - Effects are compared on the same memory, so an opcode that reads its own byte can still be a
   duplicate.
 - "From rows of" names a few documented opcodes that share the rows. Others may share them too.
-- An opcode is as long as the most bytes that `explain` gives it for any flags: at least 1, and at
-  least 2 if an effect mentions n. So one that always hangs is 1 byte.
+- A hang has no effect and is given no bytes, so an opcode that always hangs is 1 byte long.
 - An instruction that fits two opcodes is a fault, even if only one has the right length. So is one
   that fits its opcode with two different sets of values. A word is a value only if it's a defined
   label, so defining `x` can make `ld a,x` fit `ld a,n` as well.
@@ -49,3 +48,6 @@ None.
 - `data` needs a value or a text, though `""` gives no bytes. A label may follow the 256th byte, but
   using it is a fault. Only a comment may have bytes that aren't UTF-8.
 - Only one fault is reported, and then no warnings are. `data` never gets a warning.
+- A source is read only until 257 of its lines give bytes. Its fault is then always that it's too
+  long, unless a line isn't UTF-8. The line that's named is the first that doesn't fit, or the last
+  that was read if an earlier one couldn't be assembled.

@@ -11,6 +11,8 @@ finds out what they do.
     tmp/opcodes catalog --only hang              # or duplicate, or hybrid
     tmp/opcodes explain 69                       # one opcode, and the rows that it fires
     tmp/opcodes run examples/count-bits.hex      # a program that uses 69 to count bits
+    tmp/opcodes asm examples/count-bits.s        # the same program, from source
+    tmp/opcodes disasm examples/count-bits.hex   # and back, with its accident explained
     echo 8E 41 D7 | tmp/opcodes run --trace -    # watch the buses, up to a hang
 
 Opcode 69 fires the rows of two instructions, whose results meet on one bus. It clears A's lowest
@@ -55,9 +57,55 @@ everything else zero, and runs until it halts or hangs, or for `--limit N` instr
 port is standard output, and the final registers go to standard error. The exit code is 0 for a
 halt, 1 for a hang, 2 for bad input, 3 for lost output and 4 at the limit.
 
+## Assembling and disassembling
+This is examples/count-bits.s. `run --source` assembles and runs it, and `asm` prints it as hex.
+
+    # Counts the bits that are set in B7, with an opcode that isn't in the manual.
+    name 69 CLEAR A         # clears A's lowest set bit
+
+            LD A,B7
+            LD X,'0'        # the count, as a digit
+    loop:   INC X
+            CLEAR A
+            JNZ loop
+            OUT X
+            LD A,0A         # a newline
+            OUT A
+            HALT
+
+A line has a label, a statement and a `#` comment, each optional. Case matters, except in hex digits.
+Extra spaces, and spaces beside punctuation, don't matter outside quotes.
+
+| Statement | What it gives |
+|-|-|
+| `LD A,[text+X]` | the opcode with that name, and a value for each word `n` in the name |
+| `?69` or `?35 00` | any opcode by number, and its further bytes as values |
+| `data "Hi!" 0A end` | values, and text in UTF-8 with no escapes |
+| `name 69 CLEAR A` | no bytes, but a name to use anywhere in this source. An accident remains one |
+
+- A **label** is lower-case letters, digits and `_`, begins with a letter, and isn't two hex digits.
+  It's defined once, before or after its uses, and stands for the next byte's address.
+- A **value** is two hex digits, a printable ASCII character such as `'#'`, a label, or a label plus
+  two hex digits, such as `patch+01`. It can't be above FF.
+- An instruction has to fit exactly one opcode, and give as many bytes as that opcode is long. Its
+  **length** is the most bytes that `explain` gives it for any flags: at least 1, and at least 2 if
+  an effect mentions n. So RET is 1 byte, and JMP and 35 are 2.
+
+An instruction that can hang gets a warning on standard error. A fault, such as more than 256 bytes,
+is reported with its line's number, and the exit code is 2.
+
+`disasm` reads a program as `run` does, and goes straight through it from 00, without telling code
+from data. It writes an opcode with `?` unless its name would assemble back to the same bytes, and
+an instruction that's cut short as `data`. An accident's comments have its heading, timing and effect:
+
+    INC X           # 04  42
+    ?69             # 05  69  hybrid, from rows of DEC A (49) + TEST A (61)
+                    #     3 steps, 1 byte: A = A & (A-1); Z = (new A == 0)
+
 ## What's proved
-These hold for any rows, and not just the Thrift-8's. They start from rows that have been read, and
-stop before anything is printed. They're about the calls that return, so they don't rule out a crash.
+These hold for any rows, and not just the Thrift-8's. They start from rows and source that have been
+read, and stop before anything is printed. They're about the calls that return, so they don't rule
+out a crash.
 - A transfer is enabled exactly when a row for it matches. The emulator's table of steps is what the
   rows give, for every opcode alike.
 - Shuffling or repeating the rows changes no opcode's steps, class, original or effect.
@@ -74,6 +122,11 @@ stop before anything is printed. They're about the calls that return, so they do
   registers, flags, memory and output that the emulator's steps give, and say whether it halts.
 - From any starting state, a duplicate does what its original does, apart from its timing and what
   it leaves in W, and the original is documented. That a duplicate gets found is only tested.
+- When a source assembles, its lines' bytes follow each other from 00, and each label is the address
+  of the byte after it. A value that uses a label is that address plus its offset, and never wraps.
+  Each instruction has as many bytes as its opcode's length. Working out the lengths, and which
+  opcode and values a name stands for, is only tested.
+- Each byte of a program is loaded at its own address.
 
 ## What's only tested
 - Whole runs match a slow model, on random rows in shuffled order. That includes handing the bytes
@@ -85,8 +138,14 @@ stop before anything is printed. They're about the calls that return, so they do
 - Each documented opcode does what its name says.
 - No duplicate is missed: on the Thrift-8 and on random rows, each hybrid differs from every
   documented opcode on some machine. The mark on a tangled hybrid is compared with an example.
-- Reading and loading programs, reading rows, `--limit` and the exit codes.
+- Each opcode's length is what the text of `explain` says, on random rows.
+- Random sources for the Thrift-8 assemble to the bytes that they were written from. Faults, warnings
+  and the layouts of `asm` and `disasm` are compared with examples.
+- Random programs come back from `disasm` and `asm`, under random rows and awkward names.
+- Reading programs, source and rows, `--limit` and the exit codes.
 
 ## What's checked at run time
 - A new formula refers only to formulas that already exist. The proof about effects relies on that,
   and the catalog would stop with a panic if one didn't.
+- A disassembly assembles back to exactly the program's bytes. `disasm` tries that on every call,
+  before it prints, and would stop with a panic if it didn't.

@@ -16,7 +16,6 @@ pub data Layout { lines: List<Placed> = [], labels: Map<Text, Int> = Map(), size
 
 pub data Assembly { layout: Layout, program: Program }
 
-// Where a line begins, if each line's bytes follow those of the one before.
 spec fn size_of(lines: [Placed]) -> Int { lines.sum(placed => placed.values.size) }
 
 // It has the source's lines in order from 00, with no gaps, and each label is its line's address.
@@ -67,8 +66,7 @@ pub fn assemble(source: Source, set: InstructionSet) -> Assembly {
       and every placed in result.layout.lines { placed.is_in(result.program, result.layout.labels) }
   }
 
-  // The next line begins just as far after an instruction as the opcode that's loaded there is
-  // long.
+  // Each instruction is as long as the opcode that's loaded at its address.
   claim if succeeds {
     every at, line in source.lines {
       if line.statement is some(statement) and statement is not :bytes(_) {
