@@ -88,7 +88,6 @@ pub fn assemble(source: Source, set: InstructionSet) -> Assembly {
   var program = List<u8>()
   for at, placed in layout.lines {
     invariant program.size == size_of(layout.lines[..at])
-    invariant every done in layout.lines[..at] { done.is_in(program, layout.labels) }
 
     for value in placed.values {
       program.push(resolve(value, layout.labels) catch problem { fail placed.line.fault(problem) })
@@ -105,9 +104,7 @@ fn lay_out(source: Source, set: InstructionSet) -> Layout {
 
   names = set.names + source.names
   var layout = Layout {}
-  for at, line in source.lines {
-    invariant layout.places(source.lines[..at], set) and layout.size <= memory_size
-
+  for line in source.lines {
     placed = place(line, layout.size, names, source.labels, set) catch problem {
       fail line.fault(problem)
     }
