@@ -3,9 +3,11 @@ import ./decoder { Decoder }
 import ./listing { Listing }
 import ./thrift8
 
-const thrift8_set = InstructionSet.new(Listing.new(thrift8.load()))
+fn thrift8_set() -> InstructionSet { InstructionSet.new(Listing.new(thrift8.load())) }
 
-fn bytes_of(text: Str, set: InstructionSet = thrift8_set) -> List<u8> {
+fn bytes_of(text: Str) -> List<u8> { bytes_under(thrift8_set(), text) }
+
+fn bytes_under(set: InstructionSet, text: Str) -> List<u8> {
   assemble(Source.parse(text), set).program
 }
 
@@ -70,9 +72,10 @@ test "a statement that means nothing gets a hint" {
 }
 
 test "each of the Thrift-8's names gives its opcode" {
+  set = thrift8_set()
   for opcode, name in thrift8.load().names {
     expected: List<u8> = if name.contains("n") { [opcode, 0xab] } else { [opcode] }
-    expect bytes_of(name.replace("n", "aB")) == expected
+    expect bytes_under(set, name.replace("n", "aB")) == expected
   }
 }
 
@@ -119,18 +122,15 @@ test "a word is a value only if it's a defined label" {
 }
 
 // Every opcode is four bytes long.
-const long_set = InstructionSet.new(
-  Listing.new(
-    Decoder.parse(
-      "name 01 SUM n+n+n\nxxxxxxxx xx T1 PC+1 -> PC\nxxxxxxxx xx T2 PC+1 -> PC\nxxxxxxxx xx T3 PC+1 -> PC"
-    )
-  )
-)
+fn long_set() -> InstructionSet {
+  rows = List.filled_by(3, i => "xxxxxxxx xx T{i + 1} PC+1 -> PC").join("\n")
+  InstructionSet.new(Listing.new(Decoder.parse("name 01 SUM n+n+n\n{rows}")))
+}
 
 test "a plus may be the name's or a value's, so long as only one can be meant" {
-  expect bytes_of("SUM a+01+02\na:", long_set) == [1, 4, 1, 2]
-  expect bytes_of("SUM a+01+02+03\na:", long_set) == [1, 5, 2, 3]
-  expect bytes_of("SUM a+01+a+02\na:", long_set) fails source.Fault {
+  expect bytes_under(long_set(), "SUM a+01+02\na:") == [1, 4, 1, 2]
+  expect bytes_under(long_set(), "SUM a+01+02+03\na:") == [1, 5, 2, 3]
+  expect bytes_under(long_set(), "SUM a+01+a+02\na:") fails source.Fault {
     line_number: 1,
     problem: :two_readings(1),
   }
@@ -152,7 +152,7 @@ test "a name can't take the place of ?, data or a label, but can begin like them
 // This covers what the claims leave out: reading the text, and matching the names.
 test "a random program with a label on each line has the bytes that it was written from" {
   var rng = random.new(each(0..30))
-  names = thrift8.load().names
+  (names, set) = (thrift8.load().names, thrift8_set())
   opcodes = List.filled_by(1 + rng.below(120), _ => u8(rng.below(256)))
   var text = "", expected = List<u8>()
   for at, opcode in opcodes {
@@ -161,8 +161,8 @@ test "a random program with a label on each line has the bytes that it was writt
     value = "at{target} +{hex.byte(offset).lower_ascii()}"
     expected.push(opcode)
     var statement = "?{hex.byte(opcode)}"
-    if thrift8_set.lengths[opcode] == 2 {
-      expected.push(u8(opcodes[..target].sum(earlier => thrift8_set.lengths[earlier]) + offset))
+    if set.lengths[opcode] == 2 {
+      expected.push(u8(opcodes[..target].sum(earlier => set.lengths[earlier]) + offset))
       statement.add(" {value}")
     }
 
@@ -170,5 +170,5 @@ test "a random program with a label on each line has the bytes that it was writt
     text.add("at{at}:{["", " ", "\n", " # it's\n\t"][rng.below(4)]}{statement}\n")
   }
 
-  expect bytes_of("{text}at{opcodes.size}:") == expected
+  expect bytes_under(set, "{text}at{opcodes.size}:") == expected
 }
