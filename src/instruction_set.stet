@@ -9,12 +9,15 @@ import ./tokens
 // In bytes, with the opcode.
 pub type Length = Int where it >= 1
 
-pub data InstructionSet { lengths: List<Length>, names: List<Name> } where lengths.size == 256
+// A jump's second byte is its target. Each list but the names has an item for each opcode.
+pub data InstructionSet { lengths: List<Length>, is_jump: List<Bool>, names: List<Name> }
+  where lengths.size == 256 and is_jump.size == 256
 
 pub fn InstructionSet.new(listing: Listing) -> InstructionSet {
   lengths = listing.catalog.behaviors.map(behavior => length_of(listing.catalog.formulas, behavior))
+  is_jump = listing.catalog.behaviors.map(behavior => can_jump(listing.catalog.formulas, behavior))
   names = listing.decoder.names.map((opcode, name) => Name { opcode, tokens: tokens.split(name) })
-  InstructionSet { lengths, names }
+  InstructionSet { lengths, is_jump, names }
 }
 
 // The most bytes that `explain` gives it for any flags. A jump is given none, but may read n.
@@ -27,4 +30,9 @@ fn length_of(formulas: Formulas, behavior: Behavior) -> Length {
   }
 
   length
+}
+
+// Whether `explain` gives it PC = n for some flags.
+fn can_jump(formulas: Formulas, behavior: Behavior) -> Bool {
+  behavior.cases.any(case => case.effect is some(effect) and notation.jumps_to_n(formulas, effect))
 }

@@ -147,6 +147,13 @@ pub fn random_rows(edit rng: random.Rng, attempts: Int? = none) -> List<Row> {
   rows
 }
 
+// Random rows seldom make a jump, so tests add these. Other rows then spoil some of the jumps.
+pub const jump_rows = """
+  xxxxxxx0 xx T1 PC -> addr
+  xxxxxxx0 1x T1 mem -> right -> result -> PC
+  xxxxxxx0 1x T1 T0 -> next
+  """
+
 // Writes a row that has one wire, as a decoder's file would.
 pub fn row_text(row: Row) -> Text {
   Pattern { mask, bits, zero, carry } = row.pattern

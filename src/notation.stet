@@ -21,6 +21,13 @@ pub fn mentions_n(formulas: Formulas, effect: Effect) -> Bool {
   describe(formulas, effect).split_in(separators).has("n")
 }
 
+// Whether the effect, as it's written, sets PC to plain n.
+pub fn jumps_to_n(formulas: Formulas, effect: Effect) -> Bool { is_n(formulas, effect.pc) }
+
+fn is_n(formulas: Formulas, term: Term) -> Bool {
+  formulas.get(term) is :load(address) and formulas.split_offset(address) == (start(:pc), 1)
+}
+
 pub fn describe(formulas: Formulas, effect: Effect) -> Text {
   var changes = List<(Text, Term)>(), writer = Writer {}
   if effect.a != start(:a) { changes.push(("A", effect.a)) }
@@ -96,10 +103,8 @@ fn Writer.spell_out(edit self, formulas: Formulas, term: Term) -> Written {
   text: Text = match formulas.get(term) {
     :constant(value) => return Written { text: number(value) }
     :start(register) => return Written { text: register.name.upper_ascii() }
-    :load(address) => {
-      is_operand = formulas.split_offset(address) == (start(:pc), 1)
-      return Written { text: if is_operand { "n" } else { "[{@text(formulas, address)}]" } }
-    }
+    :load(_) if is_n(formulas, term) => return Written { text: "n" }
+    :load(address) => return Written { text: "[{@text(formulas, address)}]" }
     :offset(base, by) => {
       change = if by < 0x80 { "+{number(by)}" } else { "-{number(0 -% by)}" }
       "{@operand(formulas, base)}{change}"
