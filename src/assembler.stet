@@ -122,7 +122,8 @@ fn lay_out(source: Source, set: InstructionSet) -> Layout {
   layout
 }
 
-fn place(
+// What one line gives, where these names and labels are defined.
+pub fn place(
   line: Line,
   address: Int,
   names: [Name],

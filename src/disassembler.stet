@@ -1,39 +1,58 @@
 // Turns bytes into source, going straight through them without telling code from data.
-import ./assembler
+import ./assembler { Layout }
 import ./emulator { Program }
 import ./hex
 import ./instruction_set { InstructionSet }
 import ./listing { Listing }
-import ./source { Source }
+import ./outline { Outline, Piece, Target }
+import ./source { Source, Value }
 import ./tokens
 
 const statement_width = 15
 
 pub fn disassemble(program: Program, listing: Listing, set: InstructionSet) -> Text {
-  claim assembles_to(result, program, set)
+  claim is_faithful(result, program, set)
 
-  var text = "", address = 0
-  while address < program.size {
-    bytes = program[address..].first_items(set.lengths[program[address]])
-    text.add(describe(bytes, u8(address), listing, set))
-    address += bytes.size
+  plan = Outline.new(program, set)
+  labels = Set.of(plan.labels.map(address => label_name(address)))
+  var text = ""
+  for at, piece in plan.pieces {
+    if plan.labels.has(piece.address) { text.add("{label_name(piece.address)}:\n") }
+    text.add(describe(piece, plan.targets[at], labels, listing, set))
   }
 
-  if not assembles_to(text, program, set) { panic("a disassembly gives back its bytes") }
+  if not is_faithful(text, program, set) {
+    panic("a disassembly gives back its bytes, and has just its jumps' labels")
+  }
+
   text
 }
 
-// The lines for one instruction, which may be cut short.
-fn describe(bytes: [u8], address: u8, listing: Listing, set: InstructionSet) -> Text {
-  opcode = bytes[0]
-  place = "{hex.byte(address)}  {hex.spaced(bytes)}"
-  if bytes.size < set.lengths[opcode] { return line("data {hex.spaced(bytes)}", place) }
+fn label_name(address: u8) -> Text { "at_{address.hex(2)}" }
 
-  numbered = "?{hex.spaced(bytes)}"
+// The lines for one instruction, in a disassembly that defines these labels.
+fn describe(
+  piece: Piece,
+  target: Target?,
+  labels: Set<Text>,
+  listing: Listing,
+  set: InstructionSet,
+) -> Text {
+  opcode = piece.bytes[0]
+  place = "{hex.byte(piece.address)}  {hex.spaced(piece.bytes)}"
+  if piece.is_cut_short(set) { return line("data {hex.spaced(piece.bytes)}", place) }
+
+  var values = piece.bytes.map(byte => Value { offset: byte })
+  if target is some(Target { label, offset }) {
+    values[1] = Value { label: label_name(label), offset }
+  }
+
+  words = values.map(value => written(value))
+  numbered = "?{words.join(" ")}"
   if listing.decoder.names.get(opcode) is some(name) {
     // A name may be shared, lack an n or look like something else, so ask the assembler.
-    named = line(with_values(name, bytes[1..]), place)
-    return if assembles_to(named, bytes, set) { named } else { line(numbered, place) }
+    named = line(with_values(name, words[1..]), place)
+    return if gives(named, values, labels, set) { named } else { line(numbered, place) }
   }
 
   var text = line(numbered, "{place}  {listing.heading(opcode)}")
@@ -45,12 +64,14 @@ fn line(statement: Str, comment: Str) -> Text {
   "{statement.pad_end(statement_width)} # {comment}\n"
 }
 
+fn written(value: Value) -> Text { value.label else hex.byte(value.offset) }
+
 // Puts the operands in place of a name's words n, as far as they go.
-fn with_values(name: Str, operands: [u8]) -> Text {
+fn with_values(name: Str, operands: [Text]) -> Text {
   var text = "", used = 0
   for token in tokens.with_spaces(name) {
     if token == "n" and used < operands.size {
-      text.add(hex.byte(operands[used]))
+      text.add(operands[used])
       used += 1
     } else {
       text.add(token)
@@ -60,8 +81,30 @@ fn with_values(name: Str, operands: [u8]) -> Text {
   text
 }
 
-// It may define no label, since that could clash with another line or change what one means.
-fn assembles_to(text: Str, bytes: [u8], set: InstructionSet) -> Bool {
+// Whether a line gives just these values where these labels are defined. It may define none itself,
+// since that could clash with another line or change what one means.
+fn gives(text: Str, values: [Value], labels: Set<Text>, set: InstructionSet) -> Bool {
+  {
+    [only] = Source.parse(text).lines else return false
+    only.label is none and assembler.place(only, 0, set.names, labels, set).values == values
+  } catch _ {
+    false
+  }
+}
+
+// It assembles to the program, and each label has its address's name and is some jump's target. The
+// assembler refuses a label that's defined twice.
+fn is_faithful(text: Str, program: Program, set: InstructionSet) -> Bool {
   assembly = assembler.assemble(Source.parse(text), set) catch _ { return false }
-  assembly.program == bytes and assembly.layout.labels.is_empty()
+  assembly.program == program and assembly.layout.labels.all((label, address) => {
+    label == "at_{address.hex(2)}" and is_jumped_to(label, assembly.layout, program, set)
+  })
+}
+
+fn is_jumped_to(label: Str, layout: Layout, program: Program, set: InstructionSet) -> Bool {
+  layout.lines.any(placed => {
+    placed.values is [_, second, ..]
+      and second.label == label
+      and set.is_jump[program[placed.address]]
+  })
 }

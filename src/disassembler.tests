@@ -13,9 +13,15 @@ fn round_trip(program: Program, listing: Listing) -> List<Text> {
   Source.parse(text).lines.map(line => line.text)
 }
 
-// Opcodes from 10 to 1F are two bytes long, and the others are one.
+// Opcodes from 10 to 1F are two bytes long, and so are the jumps from 20 to 2F. The others are one.
+const plain_rows = """
+  0001xxxx xx T1 PC+1 -> PC
+  0010xxxx xx T1 PC -> addr
+  0010xxxx xx T1 mem -> right -> result -> PC
+  """
+
 fn statements(names: Str, program: Program) -> List<Text> {
-  round_trip(program, Listing.new(Decoder.parse("0001xxxx xx T1 PC+1 -> PC\n{names}")))
+  round_trip(program, Listing.new(Decoder.parse("{plain_rows}\n{names}")))
 }
 
 test "on the Thrift-8, just the documented opcodes are written by name" {
@@ -51,10 +57,52 @@ test "an instruction that's cut short is data, even if a name looks like that" {
   expect statements("", []).is_empty()
 }
 
+test "a jump that's cut short is data, and its target gets no label" {
+  // This makes 30 a jump if Z is set, and three bytes long if it isn't.
+  rows = """
+    00110000 1x T1 PC -> addr
+    00110000 1x T1 mem -> right -> result -> PC
+    00110000 0x T1 PC+1 -> PC
+    00110000 0x T2 PC+1 -> PC
+    """
+  expect statements(rows, [0x30, 0, 0]) == ["at_00:", "?30 at_00 00"]
+  expect statements(rows, [0x30, 0]) == ["data 30 00"]
+}
+
+test "a jump whose name can't take its label is written by number, with the label" {
+  name = each("GO", "GO 00", "?20 00", "data 20 00", "n: GO", "GO n,n")
+  expect statements("name 20 {name}", [0x20, 0]) == ["at_00:", "?20 at_00"]
+  expect statements("name 20 data n 20", [0x20, 0x20] + [0; 31])[0] == "?20 at_20"
+}
+
+test "a name that has a label's word in it is used unless that label makes it ambiguous" {
+  names = "name 01 GO at_03\nname 20 GO n"
+  expect statements(names, [0x20, 2, 1, 1]) == ["GO at_02", "at_02:", "GO at_03", "GO at_03"]
+  expect statements(names, [0x20, 3, 1, 1]) == ["?20 at_03", "?01", "at_03:", "?01"]
+  expect statements("name 01 GO at_00", [1, 0x20, 0]) == ["at_00:", "GO at_00", "?20 at_00"]
+  expect statements("name 01 at_00:", [1, 0x20, 0]) == ["at_00:", "?01", "?20 at_00"]
+}
+
+test "a name that's only ambiguous in hex is used with a label" {
+  expect statements("name 20 RST n\nname 01 RST 00", [0x20, 0, 1]) == ["at_00:", "RST at_00", "?01"]
+}
+
 test "the check at the end notices other bytes, and faults" {
   set = InstructionSet.new(Listing.new(thrift8.load()))
-  expect assembles_to("JMP 01", [0x10, 1], set)
-  expect not assembles_to(each("JMP 02", "JMP 01\nHALT", "", "JMP"), [0x10, 1], set)
+  expect is_faithful("JMP 01", [0x10, 1], set)
+  expect not is_faithful(each("JMP 02", "JMP 01\nHALT", "", "JMP"), [0x10, 1], set)
+}
+
+test "the check at the end notices a label that's misplaced, repeated or no jump's target" {
+  set = InstructionSet.new(Listing.new(thrift8.load()))
+  expect is_faithful("at_00:\nJMP at_00\nLD A,02", [0x10, 0, 0x86, 2], set)
+  wrong = each(
+    "at_01:\nJMP at_01\nLD A,02",
+    "at_00:\nat_00:\nJMP at_00\nLD A,02",
+    "at_00:\nJMP 00\nLD A,02",
+    "JMP 00\nat_02:\nLD A,at_02",
+  )
+  expect not is_faithful(wrong, [0x10, 0, 0x86, 2], set)
 }
 
 // Few enough that names collide with each other, with labels and with the other statements.

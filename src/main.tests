@@ -430,3 +430,129 @@ test "disasm reads a program as run does" with scenarios {
     expect run_command("disasm -", input: bad) == run_command("run -", input: bad)
   })
 }
+
+test "disasm gives a label to a jump's target" with scenarios {
+  with_tool(() => {
+    printed = run_command("disasm -", input: "86 B7 8A 30 42 69 14 04 02 86 0A 01 00\n")
+    expect printed.exit_code == 0
+      and printed.stdout.lines() == [
+        "LD A,B7         # 00  86 B7",
+        "LD X,30         # 02  8A 30",
+        "at_04:",
+        "INC X           # 04  42",
+        "?69             # 05  69  hybrid, from rows of DEC A (49) + TEST A (61)",
+        "                #     3 steps, 1 byte: A = A & (A-1); Z = (new A == 0)",
+        "JNZ at_04       # 06  14 04",
+        "OUT X           # 08  02",
+        "LD A,0A         # 09  86 0A",
+        "OUT A           # 0B  01",
+        "HALT            # 0C  00",
+      ]
+  })
+}
+
+test "jumps share a label, and other values stay in hex" with scenarios {
+  with_tool(() => {
+    printed = run_command("disasm -", input: "38 0A 86 0A 85 0A 12 00 10 08 49 14 0A 34\n")
+    expect printed.exit_code == 0
+      and printed.stdout.lines() == [
+        "at_00:",
+        "CALL at_0a      # 00  38 0A",
+        "LD A,0A         # 02  86 0A",
+        "LD A,[0A]       # 04  85 0A",
+        "JC at_00        # 06  12 00",
+        "at_08:",
+        "JMP at_08       # 08  10 08",
+        "at_0a:",
+        "DEC A           # 0A  49",
+        "JNZ at_0a       # 0B  14 0A",
+        "RET             # 0D  34",
+      ]
+  })
+}
+
+test "an accident gets a label if it sets PC to n" with scenarios {
+  with_tool(() => {
+    printed = run_command("disasm -", input: "1C 08 35 08 39 0A 15 08 30 00 34\n")
+    expect printed.exit_code == 0
+      and printed.stdout.lines() == [
+        "at_00:",
+        "?1C at_08       # 00  1C 08  hybrid, from rows of JNZ n (14) + JNC n (18)",
+        "                #     if Z=0 and C=0, 3 steps: PC = n",
+        "                #     if C=1 or Z=1, 2 steps, 2 bytes: no effect",
+        "?35 08          # 02  35 08  hybrid, from rows of JZ n (11) + RET (34)",
+        "                #     if Z=0, 2 steps, 2 bytes: no effect",
+        "                #     if Z=1, 4 steps: S = S+1; PC = [S]",
+        "?39 at_0a       # 04  39 0A  hybrid, from rows of JZ n (11) + CALL n (38)",
+        "                #     if Z=0, 2 steps, 2 bytes: no effect",
+        "                #     if Z=1, 5 steps: S = S-1; PC = n; [S-1] = PC+2",
+        "?15 08          # 06  15 08  hybrid, from rows of JZ n (11) + JNZ n (14)",
+        "                #     2 steps, 2 bytes: no effect",
+        "at_08:",
+        "?30 at_00       # 08  30 00  duplicate of JMP n (10), 4 steps slower",
+        "                #     7 steps: PC = n",
+        "at_0a:",
+        "RET             # 0A  34",
+      ]
+  })
+}
+
+test "a data line can have a label" with scenarios {
+  with_tool(() => {
+    printed = run_command("disasm --binary -", input: "\u{11}\u{05}B\u{10}\u{02}8")
+    expect printed.exit_code == 0
+      and printed.stdout.lines() == [
+        "JZ at_05        # 00  11 05",
+        "at_02:",
+        "INC X           # 02  42",
+        "JMP at_02       # 03  10 02",
+        "at_05:",
+        "data 38         # 05  38",
+      ]
+  })
+}
+
+const odd_jumps = """
+  name 00 STOP
+  name 10 GO n
+  name 11 JMP n
+  name 12 VIA [n+X]
+  name 13 BZ n,n
+  00000000 xx T1 0 -> clock
+  000100xx xx T1 PC -> addr
+  000100xx xx T1 mem -> right -> result -> W
+  000100xx xx T1 PC+1 -> PC
+  00010000 xx T2 W -> right -> result -> PC
+  00010001 xx T2 W -> right -> result -> A
+  00010010 xx T2 X -> left
+  00010010 xx T2 W -> right
+  00010010 xx T2 left+right -> result -> PC
+  00010011 1x T2 W -> right -> result -> PC
+  00010011 0x T2 PC+1 -> PC
+  xxxxxxxx xx T2 T0 -> next
+  """
+
+test "an opcode's effect makes it a jump, whatever its name" with scenarios {
+  with_tool(() => {
+    write_file("mine.rows", odd_jumps)
+    printed = run_command("--decoder mine.rows disasm -", input: "11 04 12 04 13 09 04 10 04 00\n")
+    expect printed.exit_code == 0
+      and printed.stdout.lines() == [
+        "JMP 04          # 00  11 04",
+        "VIA [04+X]      # 02  12 04",
+        "at_04:",
+        "BZ at_09,04     # 04  13 09 04",
+        "GO at_04        # 07  10 04",
+        "at_09:",
+        "STOP            # 09  00",
+      ]
+  })
+}
+
+test "the counting example's disassembly still counts with a NOP at its top" with scenarios {
+  with_tool(() => {
+    write_file("count.hex", count_bits)
+    ran = run_command("run --source -", input: "NOP\n" + run_command("disasm count.hex").stdout)
+    expect ran.exit_code == 0 and ran.stdout == "6\n"
+  })
+}
