@@ -21,6 +21,8 @@ pub fn disassemble(program: Program, listing: Listing, set: InstructionSet) -> T
     text.add(describe(piece, plan.targets[at], labels, listing, set))
   }
 
+  if u8.of(program.size) is some(end) and plan.labels.has(end) { text.add("{label_name(end)}:\n") }
+
   if not is_faithful(text, program, set) {
     panic("a disassembly gives back its bytes, and has just its jumps' labels")
   }
@@ -64,7 +66,10 @@ fn line(statement: Str, comment: Str) -> Text {
   "{statement.pad_end(statement_width)} # {comment}\n"
 }
 
-fn written(value: Value) -> Text { value.label else hex.byte(value.offset) }
+fn written(value: Value) -> Text {
+  label = value.label else return hex.byte(value.offset)
+  if value.offset == 0 { label } else { "{label}+{hex.byte(value.offset)}" }
+}
 
 // Puts the operands in place of a name's words n, as far as they go.
 fn with_values(name: Str, operands: [Text]) -> Text {

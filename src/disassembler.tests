@@ -57,6 +57,28 @@ test "an instruction that's cut short is data, even if a name looks like that" {
   expect statements("", []).is_empty()
 }
 
+test "a target inside a line is that line's label plus an offset" {
+  expect statements("name 20 GO n", [0x20, 3, 0x10, 0, 0x20, 2, 0x21, 7])
+    == ["GO at_02+01", "at_02:", "?10 00", "GO at_02", "at_06:", "?21 at_06+01"]
+}
+
+test "a target at the program's end gets a label, and one beyond it stays in hex" {
+  expect statements("name 20 GO n", [0x20, 7, 0x20, 8, 0x21, 0xff, 0x10])
+    == ["GO at_07", "GO 08", "?21 FF", "data 10", "at_07:"]
+}
+
+test "the last address can be a target, and the end of a full memory isn't taken for 00" {
+  full = statements("", [0x20, 0, 0x20, 0xff] + [0; 252])
+  expect full[..3] == ["at_00:", "?20 at_00", "?20 at_ff"]
+  expect full.last_items(3) == ["?00", "at_ff:", "?00"]
+  expect statements("", [0x20, 0xff] + [0; 253]).last() == "at_ff:"
+}
+
+test "an offset that would fit another name is written by number" {
+  expect statements("name 20 GO n\nname 10 GO n+01", [0x20, 1, 0x20, 0])
+    == ["at_00:", "?20 at_00+01", "GO at_00"]
+}
+
 test "a jump that's cut short is data, and its target gets no label" {
   // This makes 30 a jump if Z is set, and three bytes long if it isn't.
   rows = """
@@ -67,6 +89,7 @@ test "a jump that's cut short is data, and its target gets no label" {
     """
   expect statements(rows, [0x30, 0, 0]) == ["at_00:", "?30 at_00 00"]
   expect statements(rows, [0x30, 0]) == ["data 30 00"]
+  expect statements(rows, [0x20, 3, 0x30, 0]) == ["?20 at_02+01", "at_02:", "data 30 00"]
 }
 
 test "a jump whose name can't take its label is written by number, with the label" {

@@ -556,3 +556,22 @@ test "the counting example's disassembly still counts with a NOP at its top" wit
     expect ran.exit_code == 0 and ran.stdout == "6\n"
   })
 }
+
+test "a jump into an instruction, or to the program's end, survives a patch" with scenarios {
+  with_tool(() => {
+    // The first jump lands on 01, which is OUT A.
+    printed = run_command("disasm -", input: "86 41 10 05 86 01 10 09 01").stdout
+    expect printed.lines() == [
+      "LD A,41         # 00  86 41",
+      "JMP at_04+01    # 02  10 05",
+      "at_04:",
+      "LD A,01         # 04  86 01",
+      "JMP at_09       # 06  10 09",
+      "OUT A           # 08  01",
+      "at_09:",
+    ]
+
+    ran = run_command("run --source --limit 99 -", input: "NOP\n".repeat(each(0..4)) + printed)
+    expect ran.exit_code == 0 and ran.stdout == "A"
+  })
+}

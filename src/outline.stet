@@ -13,7 +13,7 @@ pub data Outline { pieces: List<Piece>, targets: List<Target?>, labels: Set<u8> 
 
 pub fn Outline.new(program: Program, set: InstructionSet) -> Outline {
   pieces = divide(program, set)
-  targets = pieces.map(piece => locate(try piece.destination(set), pieces))
+  targets = pieces.map(piece => locate(try piece.destination(set), pieces, program.size))
   Outline { pieces, targets, labels: Set.of(targets.filter_map(target => target?.label)) }
 }
 
@@ -36,6 +36,11 @@ fn Piece.destination(self, set: InstructionSet) -> u8? {
   if set.is_jump[@bytes[0]] and not @is_cut_short(set) { @bytes[1] } else { none }
 }
 
-fn locate(address: u8, pieces: [Piece]) -> Target? {
-  if pieces.any(piece => piece.address == address) { Target { label: address } } else { none }
+// A target moves with the piece that holds it, or with the program's end. Memory beyond that
+// doesn't move when the program is patched, and so has no label.
+fn locate(address: u8, pieces: [Piece], end: Int) -> Target? {
+  if address > end { return none }
+  if address == end { return Target { label: address } }
+  holder = pieces.last_where(piece => piece.address <= address) else panic("a piece begins at 00")
+  Target { label: holder.address, offset: address - holder.address }
 }
