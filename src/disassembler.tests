@@ -152,3 +152,99 @@ test "any program comes back from its disassembly, under any rows and names" {
     )
   }
 }
+
+// These are ways for a name to collide with the labels of a short program.
+const jump_name_parts: List<Text> = [
+  "GO ", "GO n", "n", "at_00", "at_01", "at_02", "at_03", "+01", "+n", ":", "?00 ", "data 00 ",
+  "00",
+]
+
+// Half of the bytes are addresses in the program, or just after it.
+fn random_program(edit rng: random.Rng, size: Int) -> Program {
+  List.filled_by(size, _ => u8(rng.below(if rng.below(2) == 0 { min(size + 2, 256) } else { 256 })))
+}
+
+// Reads a disassembly's text alone, and checks that just its jumps' targets have labels.
+fn check_labels(text: Str, size: Int, set: InstructionSet) {
+  var defined = List<Text>(), used = Set<Text>(), address = 0
+  for row in text.lines() {
+    (statement, some(comment)) = row.cut_text(" # ") else {
+      expect row == "at_{address.hex(2)}:"
+      defined.push("at_{address.hex(2)}")
+      continue
+    }
+
+    if statement.is_blank() { continue }
+    bytes = hex.parse_line(comment.split_text("  ")[1]) else panic("the comment has the bytes")
+    if set.is_jump[bytes[0]] and bytes.size == set.lengths[bytes[0]] and bytes[1] <= size {
+      // The target's line is the last that begins at or before it.
+      start = if bytes[1] == size { size } else { start_of_line(text, bytes[1]) }
+      label = "at_{start.hex(2)}"
+      expect statement.contains(
+        if start == bytes[1] { label } else { "{label}+0{bytes[1] - start}" }
+      )
+      used.add(label)
+    }
+
+    address += bytes.size
+  }
+
+  expect defined == used.keys().sorted()
+}
+
+fn start_of_line(text: Str, target: u8) -> Int {
+  var start = target
+  while not text.contains(" # {hex.byte(start)}  ") { start -= 1 }
+  start
+}
+
+test "under any rows and names, just the jumps' targets get labels" {
+  var rng = random.new(each(0..30))
+  var lines = model.random_rows(edit rng, rng.below(40)).map(row => model.row_text(row))
+  for opcode in 0..256 {
+    if rng.below(if opcode < 6 { 1 } else { 8 }) > 0 { continue }
+    name = List.filled_by(1 + rng.below(3), _ => jump_name_parts[rng.below(jump_name_parts.size)])
+    lines.push("name {hex.byte(u8(opcode))} {name.join("")}")
+  }
+
+  listing = Listing.new(Decoder.parse("{model.jump_rows}\n{lines.join("\n")}"))
+  set = InstructionSet.new(listing)
+  for size in [2, 3, 4, 5, 6, 8, rng.below(256), 255, 256] {
+    program = random_program(edit rng, size)
+    _ = round_trip(program, listing)
+    check_labels(disassemble(program, listing, set), size, set)
+  }
+}
+
+test "wherever a NOP is added to a disassembly, each jump still lands on the same byte" {
+  listing = Listing.new(thrift8.load())
+  set = InstructionSet.new(listing)
+  jumps = List.filled_by(256, i => u8(i)).filter(opcode => set.is_jump[opcode])
+  var rng = random.new(7)
+  for _ in 0..100 {
+    var program = random_program(edit rng, 1 + rng.below(30))
+    for edit byte in program {
+      if rng.below(3) == 0 { byte = jumps[rng.below(jumps.size)] }
+    }
+
+    text = disassemble(program, listing, set)
+    check_labels(text, program.size, set)
+    lines = assembler.assemble(Source.parse(text), set).layout.lines
+    for at, after in lines {
+      // The NOP goes before a line's label, and not between the two.
+      if at > 0 and lines[at - 1].line.label is not none { continue }
+      var patched = lines.map(placed => placed.line.text), expected = copy program
+      patched.insert(at, "NOP")
+      for placed in lines {
+        if placed.opcode is some(opcode) and set.is_jump[opcode] {
+          if after.address <= program[placed.address + 1] <= program.size {
+            expected[placed.address + 1] += 1
+          }
+        }
+      }
+
+      expected.insert(after.address, assembler.assemble(Source.parse("NOP"), set).program[0])
+      expect assembler.assemble(Source.parse(patched.join("\n")), set).program == expected
+    }
+  }
+}

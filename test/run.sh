@@ -46,6 +46,14 @@ for first in 0 1; do
   sed 's/#.*//' out | tr -s ' ' '\n' | diff - all.hex
 done
 
+# So does a memory that's full of jumps, each into the middle of the next.
+awk 'BEGIN { for (i = 0; i < 256; i += 2) printf "10\n%02X\n", (i + 3) % 256 }' > jumps.hex
+"$PROGRAM" disasm jumps.hex > jumps.s
+[ "$(grep -c '^at_..:$' jumps.s)" = 128 ]
+expect_text jumps.s 'JMP at_00+01    # FE  10 01'
+expect_exit 0 "$PROGRAM" asm jumps.s
+sed 's/#.*//' out | tr -s ' ' '\n' | diff - jumps.hex
+
 # A source may have any number of labels and names, but an endless program is refused.
 awk 'BEGIN {
   for (i = 0; i < 128; i++) print "at" i ": GO" i " at" i "+01"
