@@ -11,15 +11,69 @@ pub data Target { label: u8, offset: u8 = 0 }
 // Each piece has an item in `targets`, which is none unless it's to be written with a label.
 pub data Outline { pieces: List<Piece>, targets: List<Target?>, labels: Set<u8> }
 
+spec fn Piece.end(self) -> Int { @address + @bytes.size }
+
+// It has the program's bytes from its address on, and only the program's end cuts it short.
+spec fn Piece.is_from(self, program: [u8], set: InstructionSet) -> Bool {
+  @address < program.size
+    and @end() == min(@address + set.lengths[program[@address]], program.size)
+    and @bytes == program[@address..@end()]
+}
+
+spec fn end_of(pieces: [Piece]) -> Int {
+  if pieces.size == 0 { 0 } else { pieces[pieces.size - 1].end() }
+}
+
+// The pieces follow each other from 00.
+spec fn are_from(pieces: [Piece], program: [u8], set: InstructionSet) -> Bool {
+  every at, piece in pieces {
+    piece.is_from(program, set) and piece.address == if at == 0 { 0 } else { pieces[at - 1].end() }
+  }
+}
+
+spec fn Piece.needs_label(self, end: Int, set: InstructionSet) -> Bool {
+  @bytes.size >= 2
+    and set.is_jump[@bytes[0]]
+    and @bytes.size == set.lengths[@bytes[0]]
+    and @bytes[1] <= end
+}
+
+// Nothing that's added between pieces can come between the target and its label.
+spec fn Target.is_anchored(self, pieces: [Piece], end: Int) -> Bool {
+  (@label == end and @offset == 0)
+    or any piece in pieces { piece.address == @label and @offset < piece.bytes.size }
+}
+
 pub fn Outline.new(program: Program, set: InstructionSet) -> Outline {
+  claim are_from(result.pieces, program, set) and end_of(result.pieces) == program.size
+
+  // Just the whole jumps that go no further than the end get a target, which is their second byte.
+  claim result.targets.size == result.pieces.size
+  claim every at, piece in result.pieces {
+    (result.targets[at] is not none) == piece.needs_label(program.size, set)
+      and if result.targets[at] is some(target) {
+        target.label + target.offset == piece.bytes[1]
+          and target.is_anchored(result.pieces, program.size)
+      }
+  }
+
+  // An address gets a label exactly when a jump uses it.
+  claim every label: u8 {
+    result.labels.has(label) == any target in result.targets { target?.label == label }
+  }
+
   pieces = divide(program, set)
   targets = pieces.map(piece => locate(try piece.destination(set), pieces, program.size))
   Outline { pieces, targets, labels: Set.of(targets.filter_map(target => target?.label)) }
 }
 
 fn divide(program: Program, set: InstructionSet) -> List<Piece> {
+  claim are_from(result, program, set) and end_of(result) == program.size
+
   var pieces = List<Piece>(), address = 0
   while address < program.size {
+    invariant are_from(pieces, program, set) and end_of(pieces) == address
+
     bytes = program[address..].first_items(set.lengths[program[address]])
     pieces.push(Piece { address: u8(address), bytes })
     address += bytes.size
