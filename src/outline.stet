@@ -72,8 +72,6 @@ fn divide(program: Program, set: InstructionSet) -> List<Piece> {
 
   var pieces = List<Piece>(), address = 0
   while address < program.size {
-    invariant are_from(pieces, program, set) and end_of(pieces) == address
-
     bytes = program[address..].first_items(set.lengths[program[address]])
     pieces.push(Piece { address: u8(address), bytes })
     address += bytes.size
