@@ -98,9 +98,20 @@ is reported with its line's number, and the exit code is 2.
 from data. It writes an opcode with `?` unless its name would assemble back to the same bytes, and
 an instruction that's cut short as `data`. An accident's comments have its heading, timing and effect:
 
+    at_04:
     INC X           # 04  42
     ?69             # 05  69  hybrid, from rows of DEC A (49) + TEST A (61)
                     #     3 steps, 1 byte: A = A & (A-1); Z = (new A == 0)
+    JNZ at_04       # 06  14 04
+
+A jump's target is written with a label, so you can add or remove instructions and assemble the
+result. A **jump** is any opcode, named or not, for which `explain` gives `PC = n` for some flags. So
+CALL and 1C are jumps, and RET and 35 aren't. A label is `at_` and its address. A target inside an
+instruction is written as `at_04+01`, and one just after the last byte gets a label on the last line.
+A target beyond that stays in hex.
+
+**Addresses of data stay in hex,** as in `LD A,[0A]`, and so do all other values. If you move data,
+even by adding an instruction before it, you have to change those addresses yourself.
 
 ## What's proved
 These hold for any rows, and not just the Thrift-8's. They start from rows and source that have been
@@ -127,6 +138,10 @@ out a crash.
   Each instruction has as many bytes as its opcode's length. Working out the lengths, and which
   opcode and values a name stands for, is only tested.
 - Each byte of a program is loaded at its own address.
+- `disasm` divides a whole program into instructions, in order from 00. Each jump that isn't cut
+  short, and goes no further than the program's end, is given a label and an offset that add up to
+  its second byte. The label is at the instruction that holds the target, or else at the end. No other
+  address is given a label. Which opcodes are jumps is only tested, and the text is checked at run time.
 
 ## What's only tested
 - Whole runs match a slow model, on random rows in shuffled order. That includes handing the bytes
@@ -138,14 +153,17 @@ out a crash.
 - Each documented opcode does what its name says.
 - No duplicate is missed: on the Thrift-8 and on random rows, each hybrid differs from every
   documented opcode on some machine. The mark on a tangled hybrid is compared with an example.
-- Each opcode's length is what the text of `explain` says, on random rows.
+- Each opcode's length, and whether it's a jump, is what the text of `explain` says, on random rows.
 - Random sources for the Thrift-8 assemble to the bytes that they were written from. Faults, warnings
   and the layouts of `asm` and `disasm` are compared with examples.
-- Random programs come back from `disasm` and `asm`, under random rows and awkward names.
+- Random programs come back from `disasm` and `asm`, under random rows and awkward names, and their
+  jumps are written with labels. On the Thrift-8, adding a NOP between two instructions of a random
+  disassembly leaves each labeled jump landing on the same byte.
 - Reading programs, source and rows, `--limit` and the exit codes.
 
 ## What's checked at run time
 - A new formula refers only to formulas that already exist. The proof about effects relies on that,
   and the catalog would stop with a panic if one didn't.
-- A disassembly assembles back to exactly the program's bytes. `disasm` tries that on every call,
-  before it prints, and would stop with a panic if it didn't.
+- A disassembly assembles back to exactly the program's bytes. It defines each label once, only if a
+  jump uses it, and at the address that its name gives. `disasm` checks all that on every call, before
+  it prints, and would stop with a panic if it didn't hold.
