@@ -114,34 +114,45 @@ A target beyond that stays in hex.
 even by adding an instruction before it, you have to change those addresses yourself.
 
 ## What's proved
-These hold for any rows, and not just the Thrift-8's. They start from rows and source that have been
-read, and stop before anything is printed. They're about the calls that return, so they don't rule
-out a crash.
-- A transfer is enabled exactly when a row for it matches. The emulator's table of steps is what the
-  rows give, for every opcode alike.
+These hold for any rows, and not just the Thrift-8's. Reading the input and printing the answers
+aren't proved, and no proof rules out a crash.
+
+Running:
+- A transfer is enabled exactly when a row for it matches, for every opcode alike.
 - Shuffling or repeating the rows changes no opcode's steps, class, original or effect.
 - Each bus carries the AND of its sources. So does a register that's loaded, as when PC or S is
   loaded and stepped at once. Any register, flag or byte of memory that isn't loaded keeps its value.
-- A run takes the table's steps for the byte at PC, and counts them. It goes on until an instruction
-  halts or hangs, or it has run as many as it was asked to.
-- An instruction halts exactly when one of its steps stops the clock.
-- An unassigned opcode is classed as a hang exactly when, for some value of the flags, its steps
-  repeat and never reach a fetch or a halt. It then goes round just the steps that are found to be
-  its loop, in that order.
-- Every opcode gets a class, unless it has a name.
-- From any starting state in which an opcode doesn't hang, the formulas of its effect give the
-  registers, flags, memory and output that the emulator's steps give, and say whether it halts.
-- From any starting state, a duplicate does what its original does, apart from its timing and what
-  it leaves in W, and the original is documented. That a duplicate gets found is only tested.
-- When a source assembles, its lines' bytes follow each other from 00, and each label is the address
-  of the byte after it. A value that uses a label is that address plus its offset, and never wraps.
-  Each instruction has as many bytes as its opcode's length. Working out the lengths, and which
-  opcode and values a name stands for, is only tested.
 - Each byte of a program is loaded at its own address.
-- `disasm` divides a whole program into instructions, in order from 00. Each jump that isn't cut
-  short, and goes no further than the program's end, is given a label and an offset that add up to
-  its second byte. The label is at the instruction that holds the target, or else at the end. No other
-  address is given a label. Which opcodes are jumps is only tested, and the text is checked at run time.
+- A run takes the steps that the rows give for the byte at PC, and counts them. It stops at the first
+  instruction that halts or hangs. Stopping at `--limit`, and not before, is only tested.
+- An instruction halts exactly when one of its steps stops the clock.
+
+The catalog:
+- Every opcode without a name gets a class.
+- It's a hang exactly when, for some value of the flags, its steps repeat and never reach a fetch or
+  a halt. The steps that are found to repeat are the ones that do, in that order.
+- Wherever an opcode doesn't hang, its effect gives the registers, flags, memory and output that
+  running it would, and says whether it halts.
+- A duplicate's original is documented. From the same registers, flags and memory, the two do the
+  same thing, apart from their timing and what they leave in W. Swapping one for the other can still
+  change a program that reads that very byte. That every duplicate gets found is only tested.
+
+Assembling and disassembling, given each opcode's length and which opcodes are jumps. Working those
+out is only tested:
+- If a source assembles, its lines' bytes follow each other from 00, and each instruction is as long
+  as its opcode. That a correct source does assemble is only tested. So is which opcode and values a
+  name stands for.
+- Each label is the address of the byte after it. A value that uses a label is that address plus its
+  offset, and never wraps.
+- `disasm` divides a whole program into instructions, in order from 00.
+- It chooses a label and an offset that add up to each jump's target, unless the jump is cut short or
+  the target is beyond the program's end. The label is at the instruction that holds the target, or
+  else at the end, and it chooses no others. That each jump is then printed with its label is only
+  tested.
+
+It doesn't follow that a patched program still works. `disasm` can't tell code from data, so data
+that looks like a jump gets a label and changes when that label moves. And a real jump that follows
+data may be taken for an operand, and get no label.
 
 ## What's only tested
 - Whole runs match a slow model, on random rows in shuffled order. That includes handing the bytes
@@ -162,8 +173,8 @@ out a crash.
 - Reading programs, source and rows, `--limit` and the exit codes.
 
 ## What's checked at run time
-- A new formula refers only to formulas that already exist. The proof about effects relies on that,
-  and the catalog would stop with a panic if one didn't.
+- Each formula in an effect is built only from earlier ones. The proof about effects relies on that,
+  and the command would stop with a panic if one weren't.
 - A disassembly assembles back to exactly the program's bytes. It defines each label once, only if a
   jump uses it, and at the address that its name gives. `disasm` checks all that on every call, before
   it prints, and would stop with a panic if it didn't hold.
