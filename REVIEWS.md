@@ -53,3 +53,62 @@ Each of these follows a ticket or NOTES.md, but can give a user a wrong result. 
    to 04, which loads FF.
 8. **"Too tangled to be sure" doesn't need rows that were built for it.** It came up in 2 of about 1,000
    random decoders, with 121 and 143 rows, and in none of the edited Thrift-8s.
+
+## 2027-01-09, a second look, where the first didn't go
+**No bug found.**
+
+### What I tried
+- The printed text, against a separate emulator, under 600 edited or random decoders: each catalog
+  entry's effect, conditions, timing, loop and "from rows of", `map`, `--only`, the rows that `explain`
+  quotes, and the buses and registers in 1,800 traces.
+- 10,000 sources against a separate assembler that I wrote from the ticket. Most had typos put in, and
+  6,002 were faulty. I compared the bytes, and the lines that faults and warnings name.
+- Large decoders: the Thrift-8 with rows for each opcode and flag (20,000 lines), and up to 50,000 random
+  rows with 128 names. No catalog or disassembly took more than about a second.
+- Signals during endless runs, typing a program at a terminal, non-blocking pipes, links, folders,
+  UTF-16 and Latin-1, files replaced during a run, a decoder given twice, and one cut short at 1,919 places.
+
+### For the owner to decide
+The first four follow the tickets' rules for an opcode's length and for what a jump is. The Thrift-8
+has no such opcode, so each adds a few lines to the output of `rows`.
+
+9. **A skip instruction can't be assembled by its name, and hides the jump after it.** The bytes that it
+   skips count as its own, so `SKZ` is refused: "opcode 21 is 3 bytes long". `86 41 21 10 06 00 01 00`
+   prints `A`, but its `SKZ` and `JMP 06` are written as `?21 10 06`, with no label. With a NOP at the
+   top, it prints nothing.
+
+       name 21 SKZ
+       00100001 1x T2 PC+1 -> PC
+       00100001 1x T3 PC+1 -> PC
+
+10. **A "duplicate of JMP n" may get no label.** Duplicates are judged by value, and jumps by how the
+    effect is written. Here 30 is still a duplicate of JMP, with `PC = n & (n | A)`. `86 41 30 05 00 01 00`
+    prints `A`, and is written with `?30 05`. With a NOP at the top, it prints nothing.
+
+        00110000 xx T6 A -> left
+        00110000 xx T6 left|right -> result
+
+11. **An opcode that reads n without stepping over it is given a byte that then runs.** Here `explain`
+    says "1 byte: X = n", but `asm` refuses `?21` as too short. `?21 00` assembles with no warning, and
+    halts on the 00. Even a "duplicate of NOP" can be 2 bytes long, with `A = A & (n | A)`, and `disasm`
+    then takes the next opcode for its operand.
+
+        00100001 xx T2 PC -> addr
+        00100001 xx T2 mem -> right -> result -> X
+
+12. **An opcode that always jumps is never more than 2 bytes long.** This one loads A and jumps to its
+    third byte. `STJ 41,04` is refused, and `21 41 04` is written as `?21 41` and `?04`, with no label.
+
+        name 21 STJ n,n
+        00100001 xx T1 PC -> addr
+        00100001 xx T1 mem -> right -> result -> A
+        00100001 xx T1 PC+1 -> PC
+        00100001 xx T2 PC -> addr
+        00100001 xx T2 mem -> right -> result -> PC
+        00100001 xx T2 T0 -> next
+
+13. **An address of code stays in hex if no jump holds it.** On the Thrift-8, `86 05 29 34 00 86 41 01 00`
+    pushes 05, returns there and prints `A`. With a NOP at the top of its disassembly, it prints nothing.
+    The ticket asks for `LD A,05`, but README.md only tells the reader to mend addresses of data.
+14. **An empty program counts as a good run.** So `echo 'JMP nowhere' | opcodes asm - | opcodes run -`
+    prints the fault, then "halted at 00", and its exit code is 0. `run --source` gives 2.
