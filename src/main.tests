@@ -575,3 +575,34 @@ test "a jump into an instruction, or to the program's end, survives a patch" wit
     expect ran.exit_code == 0 and ran.stdout == "A"
   })
 }
+
+test "a CR alone ends a line of source" with scenarios {
+  with_tool(() => {
+    ran = run_command("run --source -", input: "# hi\rLD A,41\rOUT A\rHALT\r")
+    expect ran.exit_code == 0 and ran.stdout == "A"
+    expect run_command("asm -", input: "# Greets\rLD A,41 # A\r\nOUT A\n\rJMP nowhere\r")
+      == refused("line 5 of the source: the label nowhere isn't defined")
+    expect run_command("asm -", input: "NOP\rdata \"a\rb\"") == refused(
+      "line 2 of the source: expected values or double-quoted text after data, separated by spaces"
+    )
+  })
+}
+
+test "a CR alone ends a line of hex or of a decoder, but is just a byte in binary" with scenarios {
+  with_tool(() => {
+    rows = """
+      # Mine
+      name 00 STOP
+      name 01 PUT n # prints n
+      00000000 xx T1 0 -> clock
+      00000001 xx T1 PC -> addr
+      00000001 xx T1 mem -> right -> result -> out
+      00000001 xx T1 PC+1 -> PC
+
+      """
+    write_file("mine.rows", rows.replace("\n", "\r"))
+    ran = run_command("-d mine.rows run -", input: "# Greets\r01 48 # H\r01 69 # i\r\n01 0A\n00\r")
+    expect ran.exit_code == 0 and ran.stdout == "Hi\n" and ran.stderr.starts_with("halted")
+    expect run_command("-d mine.rows run --binary -", input: "\u{01}\r\u{01}\n").stdout == "\r\n"
+  })
+}
