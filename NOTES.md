@@ -24,13 +24,13 @@ The ticket on labels doesn't say what to write then. These choices keep a patche
    instruction is as long as its opcode.
 9. A disassembly defines each label once, and only if a jump uses it.
 10. Each label in a disassembly stands for the address that its name gives.
+11. A file gives the same answers whichever line endings it has.
 
 ## Other rules that a user would notice
 - Any accident that's neither a duplicate nor a hang is a hybrid, even if it only skips a byte.
 - An opcode that hangs for only some values of the flags is a hang.
 - In a name, `#` begins a comment, even between quotes. So `LD A,#n` becomes `LD A,`.
 - Rows see the flags as they were at the fetch, so an instruction can't change its own steps.
-- A line ends with LF or CR LF. A CR alone is a space, so a comment runs on past it.
 - A program is read only until it's too long for the memory. A decoder, and a line of hex or of
   source, may be any length, and are read to their end.
 - A bus with no source is all ones. With no source for the next step, the counter counts up, and

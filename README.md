@@ -57,6 +57,8 @@ everything else zero, and runs until it halts or hangs, or for `--limit N` instr
 port is standard output, and the final registers go to standard error. The exit code is 0 for a
 halt, 1 for a hang, 2 for bad input, 3 for lost output and 4 at the limit.
 
+In hex, source and decoders, a line ends with LF, CR LF or a CR alone, even inside a comment or quotes.
+
 ## Assembling and disassembling
 This is examples/count-bits.s. `run --source` assembles and runs it, and `asm` prints it as hex.
 
@@ -170,7 +172,8 @@ data may be taken for an operand, and get no label.
 - Random programs come back from `disasm` and `asm`, under random rows and awkward names, and their
   jumps are written with labels. On the Thrift-8, adding a NOP between two instructions of a random
   disassembly leaves each labeled jump landing on the same byte.
-- Reading programs, source and rows, `--limit` and the exit codes.
+- Reading programs, source and rows, `--limit` and the exit codes. Random files of each kind give the
+  same answers with each line ending.
 
 ## What's checked at run time
 - Each formula in an effect is built only from earlier ones. The proof about effects relies on that,

@@ -1,5 +1,6 @@
 // Reads the text that defines a processor: its rows, and the names of its documented opcodes.
 import ./hex
+import ./line_endings
 import ./rows { Pattern, Row, Step }
 import ./wires { Wire, Wires }
 
@@ -26,7 +27,7 @@ pub data BadLine { line_number: Int, problem: Problem }
 
 pub fn Decoder.parse(text: Str) -> Decoder {
   var decoder = Decoder {}
-  for index, line in text.lines() {
+  for index, line in line_endings.split(text) {
     line_number = index + 1
     words = line.cut('#').0.words().list()
     if words.is_empty() { continue }

@@ -1,4 +1,4 @@
-// The command line. This is the only module that reads or writes anything.
+// The command line. This is the only module that opens or writes anything.
 import cli
 import io
 import system
@@ -9,6 +9,7 @@ import ./disassembler { disassemble }
 import ./emulator { Emulator, Program, Rom }
 import ./hex
 import ./instruction_set { InstructionSet }
+import ./line_endings { LineReader }
 import ./listing { Class, Listing }
 import ./source { Fault, Source }
 import ./thrift8
@@ -81,8 +82,8 @@ fn read_decoder(file: cli.File?) -> Decoder {
 // The input may be endless, so this stops as soon as it has more than the memory holds.
 fn read_program(file: cli.FileOrDash, is_binary: Bool) -> Program {
   bytes = {
-    var input = io.reader_or_stdin(file.path())
-    if is_binary { read_binary(edit input) } else { read_hex(edit input) }
+    input = io.reader_or_stdin(file.path())
+    if is_binary { read_binary(input) } else { read_hex(LineReader.new(input)) }
   } catch io.Error(e) {
     fail bad_input("{e}")
   }
@@ -90,12 +91,12 @@ fn read_program(file: cli.FileOrDash, is_binary: Bool) -> Program {
   Program.of(bytes) else fail bad_input("the program has more than the 256 bytes that memory holds")
 }
 
-fn read_binary(edit input: io.Reader) -> List<u8> {
+fn read_binary(take input: io.Reader) -> List<u8> {
   _ = input.fill(memory_size + 1)
   copy input.buffered()
 }
 
-fn read_hex(edit input: io.Reader) -> List<u8> {
+fn read_hex(take input: LineReader) -> List<u8> {
   var bytes = List<u8>(), line_number = 0
   while bytes.size <= memory_size and input.read_line() is some(line) {
     line_number += 1
@@ -129,7 +130,7 @@ fn assemble_file(file: cli.FileOrDash, listing: Listing) -> Assembly {
 
 // This input may be endless too.
 fn read_source(file: cli.FileOrDash) -> Source {
-  var input = io.reader_or_stdin(file.path()), so_far = Source.new()
+  var input = LineReader.new(io.reader_or_stdin(file.path())), so_far = Source.new()
   while not so_far.is_too_long() and input.read_line() is some(line) { so_far.add_line(line) }
   so_far
 }

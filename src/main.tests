@@ -204,9 +204,9 @@ test "a program that's too long is refused without waiting for its end" with sce
 test "asm prints hex that run reads" with scenarios {
   with_tool(() => {
     hex_text =
-      run_command("asm -", input: "\u{feff}?8E 41 # both\r\n\n ?01\nend:\ndata 00 \"#\rb\"").stdout
+      run_command("asm -", input: "\u{feff}?8E 41 # both\r\n\n ?01\nend:\ndata 00 \"#\tb\"").stdout
     expect hex_text
-      == "8E 41   # 00  ?8E 41\n01      # 02  ?01\n00 23 0D 62 # 03  data 00 \"#\rb\"\n"
+      == "8E 41   # 00  ?8E 41\n01      # 02  ?01\n00 23 09 62 # 03  data 00 \"#\tb\"\n"
     expect run_command("run -", input: hex_text).stdout == "A"
     expect run_command("asm -", input: "") == CommandResult {}
   })
@@ -608,7 +608,7 @@ test "a CR alone ends a line of hex or of a decoder, but is just a byte in binar
   })
 }
 
-const line_endings: List<Text> = ["\n", "\r\n", "\r"]
+const endings: List<Text> = ["\n", "\r\n", "\r"]
 
 // For each way to read a file, some lines that it may have. The last is faulty.
 const readers: List<(Text, List<Text>)> = [
@@ -634,7 +634,7 @@ test "a file gives the same answers whichever line endings it has" with scenario
   for row in rows {
     // An LF straight after a CR wouldn't end a line of its own.
     first = Int(row.is_empty() and mixed.ends_with("\r"))
-    mixed.add("{row}{line_endings[first + rng.below(3 - first)]}")
+    mixed.add("{row}{endings[first + rng.below(3 - first)]}")
   }
 
   with_tool(() => {
@@ -650,7 +650,7 @@ test "a file gives the same answers whichever line endings it has" with scenario
 test "input that comes a byte at a time is read just as far, with any line ending" with scenarios {
   (command, row, complaint) =
     each(("run -", "00", "the program has more than"), ("asm -", "NOP", "line 257 of the source"))
-  ending = line_endings[each(0..3)]
+  ending = endings[each(0..3)]
   with_tool(() => {
     process = start_command(command)
     for byte in "\u{feff}{row}{ending}{row}{ending}".bytes {

@@ -1,6 +1,7 @@
 // Reads a program's source into labels and statements.
 import ./datapath { memory_size }
 import ./hex
+import ./line_endings
 import ./tokens
 
 // A label's address plus the offset, or with no label, just the offset.
@@ -71,7 +72,7 @@ pub fn Source.new() -> Source { Source {} }
 
 pub fn Source.parse(text: Str) -> Source {
   var source = Source.new()
-  for line in text.lines() { source.add_line(line) }
+  for line in line_endings.split(text) { source.add_line(line) }
   source
 }
 

@@ -63,6 +63,8 @@ expect_exit 0 "$PROGRAM" asm large.s
 expect_text out '10 FF   # FE  at127: GO127 at127+01'
 expect_exit 2 sh -c 'yes NOP | "$0" asm -' "$PROGRAM"
 expect_text err 'line 257 of the source'
+expect_exit 2 sh -c 'yes NOP | tr "\n" "\r" | "$0" asm -' "$PROGRAM"
+expect_text err 'line 257 of the source'
 
 expect_exit 0 "$PROGRAM" --help
 expect_text out usage
