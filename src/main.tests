@@ -662,3 +662,18 @@ test "input that comes a byte at a time is read just as far, with any line endin
     expect process.wait_for_exit(1m) == 2 and process.stderr().contains(complaint)
   })
 }
+
+test "run refuses a program with no bytes, which asm and disasm accept" with scenarios {
+  with_tool(() => {
+    empty = refused("the program is empty")
+    piped = run_command("asm -", input: "JMP nowhere\n").stdout
+    expect run_command("run -", input: piped) == empty
+    expect run_command("run --trace -", input: "# nothing yet\n") == empty
+    expect run_command("run --binary -", input: "") == empty
+
+    no_bytes = "# nothing yet\nname 69 CLEAR A\ntop: data \"\"\n"
+    expect run_command("run --source -", input: no_bytes) == empty
+    expect run_command("asm -", input: no_bytes) == CommandResult {}
+    expect run_command("disasm -", input: "# nothing yet\n") == CommandResult {}
+  })
+}
