@@ -56,6 +56,7 @@ pub type Program = List<u8> where it.size <= memory_size
 
 // Loads the program at address 0. Everything else starts as zero.
 pub fn Emulator.new(program: Program) -> Emulator {
+  proved require not program.is_empty()  // Blank memory would halt, and pass for a good run.
   claim every address, byte in program { result.machine.memory[address] == byte }
 
   var machine = Machine {}

@@ -31,7 +31,7 @@ test "any rows, in any order, run as they do on the model" {
 }
 
 test "a run stops at its count, and PC wraps round" {
-  var emulator = Emulator.new([])
+  var emulator = Emulator.new([0])
   expect emulator.run(Rom.new([]), 300, _ => {}) == :fetches
   expect emulator.machine.registers.pc == 44 and emulator.steps == 300 * 8
 }
