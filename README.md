@@ -55,7 +55,8 @@ may then really be a duplicate, or match another hybrid, is marked "too tangled 
 A program is hex bytes with `#` comments, or raw bytes with `--binary`. It's loaded at 00, with
 everything else zero, and runs until it halts or hangs, or for `--limit N` instructions. The output
 port is standard output, and the final registers go to standard error. The exit code is 0 for a
-halt, 1 for a hang, 2 for bad input, 3 for lost output and 4 at the limit.
+halt, 1 for a hang, 2 for bad input, 3 for lost output and 4 at the limit. A program with no bytes is
+bad input to `run`, though `asm` and `disasm` accept one.
 
 In hex, source and decoders, a line ends with LF, CR LF or a CR alone, even inside a comment or quotes.
 
@@ -124,7 +125,7 @@ Running:
 - Shuffling or repeating the rows changes no opcode's steps, class, original or effect.
 - Each bus carries the AND of its sources. So does a register that's loaded, as when PC or S is
   loaded and stepped at once. Any register, flag or byte of memory that isn't loaded keeps its value.
-- Each byte of a program is loaded at its own address.
+- Each byte of a program is loaded at its own address, and a program with no bytes is never run.
 - A run takes the steps that the rows give for the byte at PC, and counts them. It stops at the first
   instruction that halts or hangs. Stopping at `--limit`, and not before, is only tested.
 - An instruction halts exactly when one of its steps stops the clock.

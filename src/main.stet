@@ -136,6 +136,8 @@ fn read_source(file: cli.FileOrDash) -> Source {
 }
 
 fn run_program(decoder: Decoder, program: Program, options: RunOptions) -> u8 {
+  if program.is_empty() { fail bad_input("the program is empty") }
+
   rom = Rom.new(decoder.rows)
   var emulator = Emulator.new(program), output = List<u8>()
   loop {

@@ -23,7 +23,7 @@ test "a program prints, halts and reports its registers" with scenarios {
     write_file("raw", [u8(0x86), 'k', 0x01])
     expect run_command("run --binary raw").stdout == "k"
     expect run_command("run -", input: "\u{feff}86 41  # 00 LD A,n\r\n\n\t01").stdout == "A"
-    expect run_command("run -", input: "").stderr
+    expect run_command("run -", input: "00").stderr
       .starts_with("halted at 00 after 1 instruction and 2 steps")
   })
 }
@@ -57,7 +57,7 @@ test "the steps that lead into a hang's loop aren't said to repeat" with scenari
         xxxxxxxx xx T3 T7 -> next
         """,
     )
-    expect run_command("-d late run -", input: "") == CommandResult {
+    expect run_command("-d late run -", input: "00") == CommandResult {
       exit_code: 1,
       stderr: "opcode 00 at 00 hung, repeating T7 T3, after 1 instruction and 5 steps\nA=01 X=00 S=00 PC=01 Z=0 C=0\n",
     }
