@@ -677,3 +677,39 @@ test "run refuses a program with no bytes, which asm and disasm accept" with sce
     expect run_command("disasm -", input: "# nothing yet\n") == CommandResult {}
   })
 }
+
+const skip_rows = """
+  name 00 STOP
+  name 01 SKZ
+  name 02 GO n
+  name 04 PEEK
+  00000000 xx T1 0 -> clock
+  00000001 1x T1 PC+1 -> PC
+  00000001 1x T2 PC+1 -> PC
+  00000xx0 xx T1 PC -> addr
+  00000010 xx T1 mem -> right -> result -> PC
+  00000100 xx T1 mem -> right -> result -> A
+  xxxxxxxx xx T2 T0 -> next
+  """
+
+test "the bytes that an opcode may skip, or only peeks at, aren't its own" with scenarios {
+  with_tool(() => {
+    write_file("mine.rows", skip_rows)
+    expect run_command("-d mine.rows asm -", input: "SKZ\nGO end\nPEEK\nend: STOP\n")
+      == CommandResult {
+        stdout: "01      # 00  SKZ\n02 04   # 01  GO end\n04      # 03  PEEK\n00      # 04  end: STOP\n",
+      }
+
+    expect run_command("-d mine.rows disasm -", input: "01 02 05 02 00 00\n") == CommandResult {
+      stdout: """
+        at_00:
+        SKZ             # 00  01
+        GO at_05        # 01  02 05
+        GO at_00        # 03  02 00
+        at_05:
+        STOP            # 05  00
+
+        """,
+    }
+  })
+}
