@@ -2,6 +2,7 @@ import random
 import ./decoder { Decoder }
 import ./model
 import ./reader
+import ./rows { Flags }
 import ./thrift8
 
 fn lengths_of(text: Str) -> List<Length> {
@@ -19,37 +20,81 @@ test "lengths on the Thrift-8" {
   }
 }
 
-test "an opcode that reads n without stepping over it is two bytes long" {
-  expect lengths_of("xxxxxxx1 11 T1 PC -> addr\nxxxxxxxx xx T1 mem -> right -> result -> out")[..2]
-    == [1, 2]
+test "an opcode that reads n without stepping over it is one byte long, unless it always halts" {
+  peek = "xxxxxxx1 11 T1 PC -> addr\nxxxxxxxx xx T1 mem -> right -> result -> out"
+  expect lengths_of(peek)[..2] == [1, 1]
+  expect lengths_of("{peek}\nxxxxxxxx xx T1 0 -> clock")[..2] == [1, 2]
+}
+
+test "a jump is two bytes long, even if it may go on to its second" {
+  expect lengths_of(model.jump_rows)[..2] == [2, 1]
 }
 
 test "an opcode can be eight bytes long" {
-  expect lengths_of(List.filled_by(7, i => "xxxxxxxx x1 T{i + 1} PC+1 -> PC").join("\n"))[0] == 8
+  expect lengths_of(List.filled_by(7, i => "xxxxxxxx xx T{i + 1} PC+1 -> PC").join("\n"))[0] == 8
 }
 
 // Follows the rule, with just the text that `explain` prints.
-fn explained_length(explanation: Str) -> Int {
-  var length = 1
+fn explained_length(explanation: Str, is_jump: Bool) -> Int {
+  var most = 1, going_on = List<Int>()
   for line in explanation.cut_text("\n\n").0.lines() {
     (timing, some(effect)) = line.cut_text(": ") else continue
     if timing.cut_text(" steps, ").1 is some(bytes) {
-      length = max(length, reader.leading_number(bytes))
+      most = max(most, reader.leading_number(bytes))
+      if not effect.contains("halts") { going_on.push(reader.leading_number(bytes)) }
     }
 
-    if effect.replace("no effect", "").replace("new ", "").contains("n") { length = max(length, 2) }
+    if effect.replace("no effect", "").replace("new ", "").contains("n") { most = max(most, 2) }
   }
 
-  length
+  max(going_on.min() else most, if is_jump { 2 } else { 1 })
 }
 
 test "under any rows, an opcode is as long as its explanation says" {
   var rng = random.new(each(0..20))
   text = model.random_rows(edit rng).map(row => model.row_text(row)).join("\n")
   listing = Listing.new(Decoder.parse(text))
-  for opcode, length in InstructionSet.new(listing).lengths {
+  set = InstructionSet.new(listing)
+  for opcode, length in set.lengths {
     explanation = listing.explain(u8(opcode))
-    expect (explanation, length) == (explanation, explained_length(explanation))
+    expect (explanation, length)
+      == (explanation, explained_length(explanation, set.is_jump[opcode]))
+  }
+}
+
+// Each row is for half of the opcodes, and its transfer is one of these.
+fn rows_from(edit rng: random.Rng, transfers: [Text]) -> Decoder {
+  lines = List.filled_by(20, _ => {
+    bit = rng.below(8)
+    pattern = "{"x".repeat(bit)}{rng.below(2)}{"x".repeat(7 - bit)}"
+    flags = ["xx", "xx", "0x", "1x", "x0", "x1"][rng.below(6)]
+    "{pattern} {flags} T{1 + rng.below(7)} {transfers[rng.below(transfers.size)]}"
+  })
+
+  Decoder.parse(lines.join("\n"))
+}
+
+test "an opcode that can't jump ends at the nearest byte that a run may fetch next" {
+  var rng = random.new(each(0..10))
+  decoder = rows_from(edit rng, [
+    "PC+1 -> PC",
+    "PC+1 -> PC",
+    "PC -> addr",
+    "mem -> right -> result -> A",
+    "T0 -> next",
+    "0 -> clock",
+  ])
+  var machine = model.random_machine(edit rng)
+  machine.registers.pc = 0
+  for opcode, length in InstructionSet.new(Listing.new(decoder)).lengths {
+    var fetched = List<Int>()
+    for flags in 0..4 {
+      machine.registers.flags = Flags { zero: flags >= 2, carry: flags % 2 == 1 }
+      (fate, after, _) = model.seen_after(decoder.rows, u8(opcode), machine)
+      if fate is :fetches { fetched.push(after.registers.pc) }
+    }
+
+    if fetched.min() is some(nearest) { expect (opcode, length) == (opcode, nearest) }
   }
 }
 
