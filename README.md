@@ -91,8 +91,10 @@ Extra spaces, and spaces beside punctuation, don't matter outside quotes.
 - A **value** is two hex digits, a printable ASCII character such as `'#'`, a label, or a label plus
   two hex digits, such as `patch+01`. It can't be above FF.
 - An instruction has to fit exactly one opcode, and give as many bytes as that opcode is long. Its
-  **length** is the most bytes that `explain` gives it for any flags: at least 1, and at least 2 if
-  an effect mentions n. So RET is 1 byte, and JMP and 35 are 2.
+  **length** is the fewest bytes that `explain` gives it for any flags under which it doesn't halt,
+  and at least 2 for a jump. So 35 is 2 bytes, and an opcode that may skip the next instruction is 1.
+  Where that gives no number, it's the most bytes that it's given for any flags: at least 1, and at
+  least 2 if an effect mentions n. So HALT and RET are 1 byte, and JMP is 2.
 
 An instruction that can hang gets a warning on standard error. A fault, such as more than 256 bytes,
 is reported with its line's number, and the exit code is 2.
@@ -168,6 +170,7 @@ data may be taken for an operand, and get no label.
 - No duplicate is missed: on the Thrift-8 and on random rows, each hybrid differs from every
   documented opcode on some machine. The mark on a tangled hybrid is compared with an example.
 - Each opcode's length, and whether it's a jump, is what the text of `explain` says, on random rows.
+  With random skips and halts, an opcode ends at the nearest byte that the slow model may fetch next.
 - Random sources for the Thrift-8 assemble to the bytes that they were written from. Faults, warnings
   and the layouts of `asm` and `disasm` are compared with examples.
 - Random programs come back from `disasm` and `asm`, under random rows and awkward names, and their

@@ -1,5 +1,5 @@
 // What the assembler and the disassembler need to know about a processor's opcodes.
-import ./catalog { Behavior }
+import ./catalog { Behavior, Catalog }
 import ./formulas { Formulas }
 import ./listing { Listing }
 import ./notation
@@ -14,14 +14,30 @@ pub data InstructionSet { lengths: List<Length>, is_jump: List<Bool>, names: Lis
   where lengths.size == 256 and is_jump.size == 256
 
 pub fn InstructionSet.new(listing: Listing) -> InstructionSet {
-  lengths = listing.catalog.behaviors.map(behavior => length_of(listing.catalog.formulas, behavior))
-  is_jump = listing.catalog.behaviors.map(behavior => can_jump(listing.catalog.formulas, behavior))
+  Catalog { formulas, behaviors, .. } = listing.catalog
+  is_jump = behaviors.map(behavior => can_jump(formulas, behavior))
+  lengths = List.filled_by(256, opcode => length_of(formulas, behaviors[opcode], is_jump[opcode]))
   names = listing.decoder.names.map((opcode, name) => Name { opcode, tokens: tokens.split(name) })
   InstructionSet { lengths, is_jump, names }
 }
 
-// The most bytes that `explain` gives it for any flags. A jump is given none, but may read n.
-fn length_of(formulas: Formulas, behavior: Behavior) -> Length {
+// Any bytes beyond its shortest stride are the next instruction's, which it sometimes skips.
+fn length_of(formulas: Formulas, behavior: Behavior, is_jump: Bool) -> Length {
+  length = strides_of(formulas, behavior).min() else length_without_strides(formulas, behavior)
+  max(length, if is_jump { 2 } else { 1 })
+}
+
+// The bytes that `explain` gives it, for the flags under which it doesn't halt.
+fn strides_of(formulas: Formulas, behavior: Behavior) -> List<Int> {
+  behavior.cases.filter_map(case => {
+    effect = try case.effect
+    if effect.halts { none } else { notation.length(formulas, effect) }
+  })
+}
+
+// One that always halts, hangs or sets PC has the most bytes that it steps over, and n if it reads
+// that.
+fn length_without_strides(formulas: Formulas, behavior: Behavior) -> Length {
   var length: Length = 1
   for case in behavior.cases {
     effect = case.effect else continue
