@@ -713,3 +713,34 @@ test "the bytes that an opcode may skip, or only peeks at, aren't its own" with 
     }
   })
 }
+
+test "a CALL that pushes before it reads its target gets a label" with scenarios {
+  with_tool(() => {
+    write_file(
+      "mine.rows",
+      """
+        name 00 STOP
+        name 01 CALL n
+        00000000 xx T1 0 -> clock
+        00000001 xx T1 S-1 -> S
+        00000001 xx T2 S -> addr
+        00000001 xx T2 PC -> right
+        00000001 xx T2 right+1 -> result -> mem
+        00000001 xx T3 PC -> addr
+        00000001 xx T3 mem -> right -> result -> PC
+        """,
+    )
+    expect run_command("-d mine.rows explain 01").stdout
+      .contains("PC = ((S-1) == (PC+1)) ? (PC+2) : n;")
+    expect run_command("-d mine.rows disasm -", input: "01 04 01 00 00\n") == CommandResult {
+      stdout: """
+        at_00:
+        CALL at_04      # 00  01 04
+        CALL at_00      # 02  01 00
+        at_04:
+        STOP            # 04  00
+
+        """,
+    }
+  })
+}
