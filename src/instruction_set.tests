@@ -1,8 +1,9 @@
 import random
+import ./datapath { Machine, Registers }
 import ./decoder { Decoder }
 import ./model
 import ./reader
-import ./rows { Flags }
+import ./rows { Flags, Row }
 import ./thrift8
 
 fn lengths_of(text: Str) -> List<Length> {
@@ -133,12 +134,15 @@ test "a jump sets PC to plain n for some flags, whatever else it does" {
   expect jumps_of(rows) == [0, 1]
 }
 
-// Follows the rule, with just the text that `explain` prints. Places may share an assignment.
+// Whether the text that `explain` prints has PC = n, or that but for one store. Places may share an
+// assignment.
 fn is_explained_as_jump(explanation: Str) -> Bool {
   explanation.cut_text("\n\n").0.lines().any(line => {
     (_, some(effect)) = line.cut_text(": ") else return false
     effect.split_text("; ").any(assignment => {
-      assignment.ends_with(" = n") and assignment.split_text(" = ").has("PC")
+      is_chance = assignment.ends_with(" : n")
+        and (assignment.contains("(PC+1) ==") or assignment.contains("== (PC+1)"))
+      (is_chance or assignment.ends_with(" = n")) and assignment.split_text(" = ").has("PC")
     })
   })
 }
@@ -150,5 +154,59 @@ test "under any rows, an opcode is a jump just if its explanation says so" {
   for opcode, is_jump in InstructionSet.new(listing).is_jump {
     explanation = listing.explain(u8(opcode))
     expect (explanation, is_jump) == (explanation, is_explained_as_jump(explanation))
+  }
+}
+
+// Each is the transfers of one step. Some store, and some bring a byte to W. None can disguise n,
+// as in n & ((n & FE)+1), since a jump goes by how its effect is written.
+const steps_before_a_jump: List<List<Text>> = [
+  ["S-1 -> S"],
+  ["S -> addr", "PC -> right", "right+1 -> result -> mem"],
+  ["S -> addr", "W -> right -> result -> mem"],
+  ["X -> addr", "A -> left -> result -> mem"],
+  ["PC -> addr", "A -> left -> result -> mem"],
+  ["PC -> addr", "mem -> right -> result -> W"],
+  ["PC -> addr", "W -> right", "mem -> right -> result -> W"],
+  ["S -> addr", "mem -> right -> result -> W"],
+  ["W -> right", "right+1 -> result -> W"],
+]
+
+// PC is far from S and X, so no store lands on n by chance. The stores may hit each other.
+fn machine_with_n_at_41(edit rng: random.Rng) -> Machine {
+  var machine = model.random_machine(edit rng)
+  machine.registers = Registers {
+    ..machine.registers,
+    x: u8(0x80 - rng.below(4)),
+    s: 0x80,
+    pc: 0x40,
+  }
+
+  machine
+}
+
+fn goes_to_n(rows: [Row], opcode: u8, machines: [Machine]) -> Bool {
+  own_rows = rows.filter(row => row.pattern.bits == opcode)
+  machines.all(machine => {
+    model.seen_after(own_rows, opcode, machine).1.registers.pc == machine.memory[0x41]
+  })
+}
+
+test "whatever an opcode stores first, it's a jump just if it goes to n where no store hits n" {
+  var rng = random.new(each(0..8)), lines = List<Text>()
+  for opcode in 0..256 {
+    steps = List.filled_by(6, _ => steps_before_a_jump[rng.below(steps_before_a_jump.size)])
+    for at, transfers in steps + [["W -> right -> result -> PC"]] {
+      for transfer in transfers {
+        lines.push("{opcode.to_radix(2, 8)} xx T{at + 1} {transfer}")
+      }
+    }
+  }
+
+  decoder = Decoder.parse(lines.join("\n"))
+  (listing, machines) =
+    (Listing.new(decoder), List.filled_by(60, _ => machine_with_n_at_41(edit rng)))
+  for opcode, is_jump in InstructionSet.new(listing).is_jump {
+    explanation = listing.explain(u8(opcode))
+    expect (explanation, is_jump) == (explanation, goes_to_n(decoder.rows, u8(opcode), machines))
   }
 }
