@@ -110,10 +110,10 @@ an instruction that's cut short as `data`. An accident's comments have its headi
     JNZ at_04       # 06  14 04
 
 A jump's target is written with a label, so you can add or remove instructions and assemble the
-result. A **jump** is any opcode, named or not, for which `explain` gives `PC = n` for some flags. So
-CALL and 1C are jumps, and RET and 35 aren't. A label is `at_` and its address. A target inside an
-instruction is written as `at_04+01`, and one just after the last byte gets a label on the last line.
-A target beyond that stays in hex.
+result. A **jump** is any opcode, named or not, for which `explain` gives `PC = n` for some flags, or
+would but for the chance that one of its own stores lands on n. So CALL and 1C are jumps, and RET and
+35 aren't. A label is `at_` and its address. A target inside an instruction is written as `at_04+01`,
+and one just after the last byte gets a label on the last line. A target beyond that stays in hex.
 
 **Addresses of data stay in hex,** as in `LD A,[0A]`, and so do all other values. If you move data,
 even by adding an instruction before it, you have to change those addresses yourself.
@@ -171,6 +171,7 @@ data may be taken for an operand, and get no label.
   documented opcode on some machine. The mark on a tangled hybrid is compared with an example.
 - Each opcode's length, and whether it's a jump, is what the text of `explain` says, on random rows.
   With random skips and halts, an opcode ends at the nearest byte that the slow model may fetch next.
+  With random stores before its read of n, it's a jump just if the model goes to n when they miss n.
 - Random sources for the Thrift-8 assemble to the bytes that they were written from. Faults, warnings
   and the layouts of `asm` and `disasm` are compared with examples.
 - Random programs come back from `disasm` and `asm`, under random rows and awkward names, and their

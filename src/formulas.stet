@@ -218,6 +218,28 @@ pub fn Formulas.choice(edit self, condition: Term, then: Term, otherwise: Term) 
   @term_of(:choice(condition, then, otherwise))
 }
 
+// Rebuilds a term with other terms in place of some of its parts, and simplifies it again. Parts
+// are shared so much that each result is added to `replaced`, to be worked out just once.
+pub fn Formulas.substitute(edit self, term: Term, edit replaced: Map<Term, Term>) -> Term {
+  if replaced.get(term) is some(known) { return known }
+  rebuilt = match copy @get(term) {
+    :constant(_) | :start(_) => term
+    :load(address) => @load(@substitute(address, edit replaced))
+    :offset(base, by) => @offset(@substitute(base, edit replaced), by)
+    :binary(operator, left, right) =>
+      @binary(operator, @substitute(left, edit replaced), @substitute(right, edit replaced))
+    :bit_and(parts) => @bit_and(parts.map(part => @substitute(part, edit replaced)))
+    :choice(condition, then, otherwise) => @choice(
+      @substitute(condition, edit replaced),
+      @substitute(then, edit replaced),
+      @substitute(otherwise, edit replaced),
+    )
+  }
+
+  replaced[term] = rebuilt
+  rebuilt
+}
+
 pub fn Operator.apply(self, left: u8, right: u8) -> u8 {
   match self {
     :add => left +% right

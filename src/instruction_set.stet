@@ -1,6 +1,7 @@
 // What the assembler and the disassembler need to know about a processor's opcodes.
-import ./catalog { Behavior, Catalog }
-import ./formulas { Formulas }
+import ./catalog { Behavior }
+import ./effects { Effect }
+import ./formulas { Formulas, Term, start, truth }
 import ./listing { Listing }
 import ./notation
 import ./source { Name }
@@ -14,8 +15,9 @@ pub data InstructionSet { lengths: List<Length>, is_jump: List<Bool>, names: Lis
   where lengths.size == 256 and is_jump.size == 256
 
 pub fn InstructionSet.new(listing: Listing) -> InstructionSet {
-  Catalog { formulas, behaviors, .. } = listing.catalog
-  is_jump = behaviors.map(behavior => can_jump(formulas, behavior))
+  behaviors = listing.catalog.behaviors
+  var formulas = copy listing.catalog.formulas
+  is_jump = behaviors.map(behavior => can_jump(edit formulas, behavior))
   lengths = List.filled_by(256, opcode => length_of(formulas, behaviors[opcode], is_jump[opcode]))
   names = listing.decoder.names.map((opcode, name) => Name { opcode, tokens: tokens.split(name) })
   InstructionSet { lengths, is_jump, names }
@@ -48,7 +50,19 @@ fn length_without_strides(formulas: Formulas, behavior: Behavior) -> Length {
   length
 }
 
-// Whether `explain` gives it PC = n for some flags.
-fn can_jump(formulas: Formulas, behavior: Behavior) -> Bool {
-  behavior.cases.any(case => case.effect is some(effect) and notation.jumps_to_n(formulas, effect))
+fn can_jump(edit formulas: Formulas, behavior: Behavior) -> Bool {
+  behavior.cases.any(case => case.effect is some(effect) and jumps_to_n(edit formulas, effect))
+}
+
+// Whether it has PC = n, but for the chance that one of its own stores lands on n.
+fn jumps_to_n(edit formulas: Formulas, effect: Effect) -> Bool {
+  address_of_n = formulas.offset(start(:pc), 1)
+  var misses = Map<Term, Term>()
+  for store in effect.stores {
+    is_hit = formulas.binary(:equal, address_of_n, store.address)
+    if is_hit != truth(true) { misses[is_hit] = truth(false) }
+  }
+
+  pc = formulas.substitute(effect.pc, edit misses)
+  notation.is_n(formulas, pc)
 }

@@ -21,10 +21,8 @@ pub fn mentions_n(formulas: Formulas, effect: Effect) -> Bool {
   describe(formulas, effect).split_in(separators).has("n")
 }
 
-// Whether the effect, as it's written, sets PC to plain n.
-pub fn jumps_to_n(formulas: Formulas, effect: Effect) -> Bool { is_n(formulas, effect.pc) }
-
-fn is_n(formulas: Formulas, term: Term) -> Bool {
+// Whether the term is written as plain n.
+pub fn is_n(formulas: Formulas, term: Term) -> Bool {
   formulas.get(term) is :load(address) and formulas.split_offset(address) == (start(:pc), 1)
 }
 
