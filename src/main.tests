@@ -744,3 +744,58 @@ test "a CALL that pushes before it reads its target gets a label" with scenarios
     }
   })
 }
+
+test "text that looks like a jump keeps its bytes when the program is patched" with scenarios {
+  with_tool(() => {
+    printed = run_command("disasm -", input: "8A 00 84 0B 11 0A 01 42 10 02 00 30 0A 00\n")
+    patched = "NOP\n" + printed.stdout.replace("[0B+X]", "[0C+X]")
+    expect run_command("run --source -", input: patched).stdout == "0\n"
+    expect printed == CommandResult {
+      stdout: """
+        LD X,00         # 00  8A 00
+        at_02:
+        LD A,[0B+X]     # 02  84 0B
+        JZ at_0a        # 04  11 0A
+        OUT A           # 06  01
+        INC X           # 07  42
+        JMP at_02       # 08  10 02
+        at_0a:
+        HALT            # 0A  00
+        ?30 0A          # 0B  30 0A  duplicate of JMP n (10), 4 steps slower
+                        #     7 steps: PC = n
+        HALT            # 0D  00
+
+        """,
+      stderr: unreached("0B"),
+    }
+  })
+}
+
+fn unreached(address: Str) -> Text {
+  "opcodes: warning: no path reaches the jump at {address}, so its target stays in hex\n"
+}
+
+test "a path goes on after a CALL and through an operand, but not after HALT or RET"
+    with scenarios {
+  with_tool(() => {
+    printed = run_command("disasm -", input: "38 07 14 00 00 10 02 10 0A 86 20 12 07 34 11 04\n")
+    expect printed == CommandResult {
+      stdout: """
+        at_00:
+        CALL at_07      # 00  38 07
+        JNZ at_00       # 02  14 00
+        HALT            # 04  00
+        JMP 02          # 05  10 02
+        at_07:
+        JMP at_09+01    # 07  10 0A
+        at_09:
+        LD A,20         # 09  86 20
+        JC at_07        # 0B  12 07
+        RET             # 0D  34
+        JZ 04           # 0E  11 04
+
+        """,
+      stderr: unreached("05") + unreached("0E"),
+    }
+  })
+}
