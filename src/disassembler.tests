@@ -1,6 +1,7 @@
 import random
 import ./decoder { Decoder }
 import ./model
+import ./reader
 import ./thrift8
 
 // Disassembles a program, checks that it comes back, and returns the statements.
@@ -164,8 +165,31 @@ fn random_program(edit rng: random.Rng, size: Int) -> Program {
   List.filled_by(size, _ => u8(rng.below(if rng.below(2) == 0 { min(size + 2, 256) } else { 256 })))
 }
 
-// Reads a disassembly's text alone, and checks that just its jumps' targets have labels.
-fn check_labels(text: Str, size: Int, set: InstructionSet) {
+// Follows the rule for paths, with the timings and effects that `explain` prints.
+fn reached_in(program: Program, listing: Listing, set: InstructionSet) -> Set<Int> {
+  var reached = Set<Int>(), pending: List<Int> = [0]
+  while pending.pop() is some(address) {
+    if address >= program.size or reached.has(address) { continue }
+    reached.add(address)
+    opcode = program[address]
+    after = address + set.lengths[opcode]
+    if set.is_jump[opcode] and after <= program.size { pending.push(program[address + 1]) }
+    for way in listing.ways(opcode) {
+      (timing, some(effect)) = way.summary.cut_text(": ") else continue
+      if timing.cut_text(" steps, ").1 is some(bytes) and not effect.contains("halts") {
+        pending.push(address + reader.leading_number(bytes))
+      }
+
+      assignments = effect.cut_text("; where ").0
+      if assignments.contains("PC = ") and assignments.contains("] = ") { pending.push(after) }
+    }
+  }
+
+  reached
+}
+
+// Reads a disassembly's text alone, and checks that just its reached jumps' targets have labels.
+fn check_labels(text: Str, size: Int, reached: Set<Int>, set: InstructionSet) {
   var defined = List<Text>(), used = Set<Text>(), address = 0
   for row in text.lines() {
     (statement, some(comment)) = row.cut_text(" # ") else {
@@ -176,7 +200,10 @@ fn check_labels(text: Str, size: Int, set: InstructionSet) {
 
     if statement.is_blank() { continue }
     bytes = hex.parse_line(comment.split_text("  ")[1]) else panic("the comment has the bytes")
-    if set.is_jump[bytes[0]] and bytes.size == set.lengths[bytes[0]] and bytes[1] <= size {
+    is_whole_jump = set.is_jump[bytes[0]] and bytes.size == set.lengths[bytes[0]]
+    if is_whole_jump and not reached.has(address) {
+      expect statement.contains(hex.byte(bytes[1]))
+    } else if is_whole_jump and bytes[1] <= size {
       // The target's line is the last that begins at or before it.
       start = if bytes[1] == size { size } else { start_of_line(text, bytes[1]) }
       label = "at_{start.hex(2)}"
@@ -198,7 +225,7 @@ fn start_of_line(text: Str, target: u8) -> Int {
   start
 }
 
-test "under any rows and names, just the jumps' targets get labels" {
+test "under any rows and names, just the reached jumps' targets get labels" {
   var rng = random.new(each(0..30))
   var lines = model.random_rows(edit rng, rng.below(40)).map(row => model.row_text(row))
   for opcode in 0..256 {
@@ -212,11 +239,11 @@ test "under any rows and names, just the jumps' targets get labels" {
   for size in [2, 3, 4, 5, 6, 8, rng.below(256), 255, 256] {
     program = random_program(edit rng, size)
     _ = round_trip(program, listing)
-    check_labels(disassemble(program, listing, set), size, set)
+    check_labels(disassemble(program, listing, set), size, reached_in(program, listing, set), set)
   }
 }
 
-test "wherever a NOP is added to a disassembly, each jump still lands on the same byte" {
+test "wherever a NOP is added, each reached jump lands on the same byte, and nothing else changes" {
   listing = Listing.new(thrift8.load())
   set = InstructionSet.new(listing)
   jumps = List.filled_by(256, i => u8(i)).filter(opcode => set.is_jump[opcode])
@@ -228,7 +255,8 @@ test "wherever a NOP is added to a disassembly, each jump still lands on the sam
     }
 
     text = disassemble(program, listing, set)
-    check_labels(text, program.size, set)
+    reached = reached_in(program, listing, set)
+    check_labels(text, program.size, reached, set)
     lines = assembler.assemble(Source.parse(text), set).layout.lines
     for at, after in lines {
       // The NOP goes before a line's label, and not between the two.
@@ -236,7 +264,7 @@ test "wherever a NOP is added to a disassembly, each jump still lands on the sam
       var patched = lines.map(placed => placed.line.text), expected = copy program
       patched.insert(at, "NOP")
       for placed in lines {
-        if placed.opcode is some(opcode) and set.is_jump[opcode] {
+        if placed.opcode is some(opcode) and set.is_jump[opcode] and reached.has(placed.address) {
           if after.address <= program[placed.address + 1] <= program.size {
             expected[placed.address + 1] += 1
           }

@@ -10,17 +10,24 @@ import ./tokens
 // In bytes, with the opcode.
 pub type Length = Int where it >= 1
 
-// A jump's second byte is its target. Each list but the names has an item for each opcode.
-pub data InstructionSet { lengths: List<Length>, is_jump: List<Bool>, names: List<Name> }
-  where lengths.size == 256 and is_jump.size == 256
+// Each list but the names has an item for each opcode.
+pub data InstructionSet {
+  lengths: List<Length>,
+  strides: List<List<Int>>,  // How far on the next fetch may be, where it doesn't set PC.
+  is_jump: List<Bool>,       // A jump's second byte is its target.
+  is_call: List<Bool>,       // A call may be returned to, whether or not it's a jump.
+  names: List<Name>,
+} where lengths.size == 256 and strides.size == 256 and is_jump.size == 256 and is_call.size == 256
 
 pub fn InstructionSet.new(listing: Listing) -> InstructionSet {
   behaviors = listing.catalog.behaviors
   var formulas = copy listing.catalog.formulas
+  strides = behaviors.map(behavior => strides_of(formulas, behavior))
   is_jump = behaviors.map(behavior => can_jump(edit formulas, behavior))
+  is_call = behaviors.map(behavior => can_call(formulas, behavior))
   lengths = List.filled_by(256, opcode => length_of(formulas, behaviors[opcode], is_jump[opcode]))
   names = listing.decoder.names.map((opcode, name) => Name { opcode, tokens: tokens.split(name) })
-  InstructionSet { lengths, is_jump, names }
+  InstructionSet { lengths, strides, is_jump, is_call, names }
 }
 
 // Any bytes beyond its shortest stride are the next instruction's, which it sometimes skips.
@@ -65,4 +72,12 @@ fn jumps_to_n(edit formulas: Formulas, effect: Effect) -> Bool {
 
   pc = formulas.substitute(effect.pc, edit misses)
   notation.is_n(formulas, pc)
+}
+
+// Whether one of its effects both sets PC and stores to memory.
+fn can_call(formulas: Formulas, behavior: Behavior) -> Bool {
+  behavior.cases.any(case => {
+    effect = case.effect else return false
+    notation.length(formulas, effect) is none and not effect.stores.is_empty()
+  })
 }

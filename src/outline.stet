@@ -1,6 +1,7 @@
 // Divides a program into instructions, and decides which addresses get labels.
 import ./emulator { Program }
 import ./instruction_set { InstructionSet }
+import ./paths
 
 // An instruction, which may be cut short.
 pub data Piece { address: u8, bytes: List<u8> }
@@ -31,7 +32,7 @@ spec fn are_from(pieces: [Piece], program: [u8], set: InstructionSet) -> Bool {
   }
 }
 
-spec fn Piece.needs_label(self, end: Int, set: InstructionSet) -> Bool {
+spec fn Piece.can_take_label(self, end: Int, set: InstructionSet) -> Bool {
   @bytes.size >= 2
     and set.is_jump[@bytes[0]]
     and @bytes.size == set.lengths[@bytes[0]]
@@ -47,10 +48,12 @@ spec fn Target.is_anchored(self, pieces: [Piece], end: Int) -> Bool {
 pub fn Outline.new(program: Program, set: InstructionSet) -> Outline {
   claim are_from(result.pieces, program, set) and end_of(result.pieces) == program.size
 
-  // Just the whole jumps that go no further than the end get a target, which is their second byte.
+  // Just the whole jumps that are reached, and go no further than the end, get a target. It's their
+  // second byte.
   claim result.targets.size == result.pieces.size
   claim every at, piece in result.pieces {
-    (result.targets[at] is not none) == piece.needs_label(program.size, set)
+    (result.targets[at] is not none)
+      == (piece.can_take_label(program.size, set) and paths.is_reached(piece.address, program, set))
       and if result.targets[at] is some(target) {
         target.label + target.offset == piece.bytes[1]
           and target.is_anchored(result.pieces, program.size)
