@@ -1,14 +1,7 @@
 # Notes
 
 ## Open questions
-A label is defined just before the line for its address, but a jump's target may have no such line.
-The ticket on labels doesn't say what to write then. These choices keep a patched program working:
-- Is a target inside an instruction, or inside a `data` line, that line's label plus an offset, as
-  in `JMP at_04+01`? For now it is, so that it moves with the line.
-- Does a target just after the program's last byte get a label, on the last line? For now it does,
-  since in hex it would land inside the program as soon as a byte was added.
-- Does a target further on than that stay in hex? For now it does. That memory doesn't move, and
-  any code there was stored through addresses that stay in hex too.
+None.
 
 ## Rules that must always hold
 1. Documented and accidental opcodes run through exactly the same rows. A name changes nothing.
@@ -25,6 +18,7 @@ The ticket on labels doesn't say what to write then. These choices keep a patche
 9. A disassembly defines each label once, and only if a jump uses it.
 10. Each label in a disassembly stands for the address that its name gives.
 11. A file gives the same answers whichever line endings it has.
+12. A jump that no path from 00 reaches is never written with a label.
 
 ## Other rules that a user would notice
 - Any accident that's neither a duplicate nor a hang is a hybrid, even if it only skips a byte.
@@ -57,7 +51,9 @@ The ticket on labels doesn't say what to write then. These choices keep a patche
 - `disasm` judges each name with all of its labels defined. If a jump's name can't take its label,
   it's written with `?` and the label, and never by name in hex. An opcode that's named `GO at_04` is
   written with `?` too, if that label is defined and another is named `GO n`.
-- A jump that's cut short is `data`, so its target gets no label.
+- A jump that's cut short is `data`, so its target gets no label. Neither it nor a jump to beyond the
+  program's end gets a warning, reached or not, since they have no label to lose.
+- A path follows a jump or a call even if that effect also halts. It doesn't wrap round from FF.
 - `data` needs a value or a text, though `""` gives no bytes. A label may follow the 256th byte, but
   using it is a fault. Only a comment may have bytes that aren't UTF-8.
 - Only one fault is reported, and then no warnings are. `data` never gets a warning.

@@ -115,8 +115,23 @@ would but for the chance that one of its own stores lands on n. So CALL and 1C a
 35 aren't. A label is `at_` and its address. A target inside an instruction is written as `at_04+01`,
 and one just after the last byte gets a label on the last line. A target beyond that stays in hex.
 
-**Addresses of data stay in hex,** as in `LD A,[0A]`, and so do all other values. If you move data,
-even by adding an instruction before it, you have to change those addresses yourself.
+Text can look like a jump, so a jump gets a label only if its own address is **reached**. 00 is
+reached. From the opcode at a reached address, even inside a line, so are:
+- the address as many bytes on as `explain` gives, for any flags under which it doesn't halt;
+- its target, if it's a whole jump;
+- the address just after it, if one effect both sets PC and stores to memory, as CALL's does.
+
+A path stops at the program's end. A jump that loses its label this way stays in hex, and gets a
+warning on standard error with its address. The exit code is still 0.
+
+When you patch a disassembly:
+- **Addresses of data stay in hex,** as in `LD A,[0A]`, and so do all other values, such as an address
+  of code that's pushed. If you move what they point to, even by adding an instruction before it, you
+  have to change them yourself.
+- **Code that's entered only through a computed address keeps its jumps in hex.** The warnings list
+  them, and you have to change those too.
+- **Data that a path runs into is taken for code.** If it looks like a jump, it gets a label, and
+  changes when that label moves.
 
 ## What's proved
 These hold for any rows, and not just the Thrift-8's. Reading the input and printing the answers
@@ -142,22 +157,22 @@ The catalog:
   same thing, apart from their timing and what they leave in W. Swapping one for the other can still
   change a program that reads that very byte. That every duplicate gets found is only tested.
 
-Assembling and disassembling, given each opcode's length and which opcodes are jumps. Working those
-out is only tested:
+Assembling and disassembling, given each opcode's length, how far on it may go, and whether it jumps or
+calls. Working those out is only tested:
 - If a source assembles, its lines' bytes follow each other from 00, and each instruction is as long
   as its opcode. That a correct source does assemble is only tested. So is which opcode and values a
   name stands for.
 - Each label is the address of the byte after it. A value that uses a label is that address plus its
   offset, and never wraps.
 - `disasm` divides a whole program into instructions, in order from 00.
-- It chooses a label and an offset that add up to each jump's target, unless the jump is cut short or
-  the target is beyond the program's end. The label is at the instruction that holds the target, or
-  else at the end, and it chooses no others. That each jump is then printed with its label is only
-  tested.
+- It chooses a label for a jump exactly when a path from 00 reaches that jump, unless it's cut short or
+  its target is beyond the program's end. The label and an offset add up to the target. The label is
+  at the instruction that holds the target, or else at the end, and it chooses no others.
+- It picks out for a warning just the jumps that lack a label only because they aren't reached.
+  Printing those warnings, and each jump with its label or in hex, is only tested.
 
-It doesn't follow that a patched program still works. `disasm` can't tell code from data, so data
-that looks like a jump gets a label and changes when that label moves. And a real jump that follows
-data may be taken for an operand, and get no label.
+It doesn't follow that a patched program still works. Besides the limits above, a real jump that
+follows data may be taken for an operand, and then gets no label and no warning.
 
 ## What's only tested
 - Whole runs match a slow model, on random rows in shuffled order. That includes handing the bytes
@@ -175,8 +190,9 @@ data may be taken for an operand, and get no label.
 - Random sources for the Thrift-8 assemble to the bytes that they were written from. Faults, warnings
   and the layouts of `asm` and `disasm` are compared with examples.
 - Random programs come back from `disasm` and `asm`, under random rows and awkward names, and their
-  jumps are written with labels. On the Thrift-8, adding a NOP between two instructions of a random
-  disassembly leaves each labeled jump landing on the same byte.
+  jumps are written with labels just where a path that follows `explain`'s text reaches them. On the
+  Thrift-8, adding a NOP between two instructions of a random disassembly leaves each labeled jump
+  landing on the same byte, and changes no other byte.
 - Reading programs, source and rows, `--limit` and the exit codes. Random files of each kind give the
   same answers with each line ending.
 

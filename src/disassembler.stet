@@ -10,8 +10,11 @@ import ./tokens
 
 const statement_width = 15
 
-pub fn disassemble(program: Program, listing: Listing, set: InstructionSet) -> Text {
-  claim is_faithful(result, program, set)
+// The unreached jumps are the addresses of those that would otherwise have had labels.
+pub data Disassembly { text: Text, unreached_jumps: List<u8> }
+
+pub fn disassemble(program: Program, listing: Listing, set: InstructionSet) -> Disassembly {
+  claim is_faithful(result.text, program, set)
 
   plan = Outline.new(program, set)
   labels = Set.of(plan.labels.map(address => label_name(address)))
@@ -27,7 +30,7 @@ pub fn disassemble(program: Program, listing: Listing, set: InstructionSet) -> T
     panic("a disassembly gives back its bytes, and has just its jumps' labels")
   }
 
-  text
+  Disassembly { text, unreached_jumps: plan.unreached_jumps }
 }
 
 fn label_name(address: u8) -> Text { "at_{address.hex(2)}" }

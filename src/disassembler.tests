@@ -7,7 +7,7 @@ import ./thrift8
 // Disassembles a program, checks that it comes back, and returns the statements.
 fn round_trip(program: Program, listing: Listing) -> List<Text> {
   set = InstructionSet.new(listing)
-  text = disassemble(program, listing, set)
+  text = disassemble(program, listing, set).text
   printed = assembler.assemble(Source.parse(text), set).hex_text()
   expect printed.lines().flat_map(line => hex.parse_line(line) else panic("run can read it"))
     == program
@@ -15,10 +15,12 @@ fn round_trip(program: Program, listing: Listing) -> List<Text> {
 }
 
 // Opcodes from 10 to 1F are two bytes long, and so are the jumps from 20 to 2F. The others are one.
+// The jumps depend on Z, so a path reaches every line.
 const plain_rows = """
   0001xxxx xx T1 PC+1 -> PC
   0010xxxx xx T1 PC -> addr
-  0010xxxx xx T1 mem -> right -> result -> PC
+  0010xxxx 1x T1 mem -> right -> result -> PC
+  0010xxxx 0x T1 PC+1 -> PC
   """
 
 fn statements(names: Str, program: Program) -> List<Text> {
@@ -29,7 +31,7 @@ test "on the Thrift-8, just the documented opcodes are written by name" {
   listing = Listing.new(thrift8.load())
   set = InstructionSet.new(listing)
   for opcode in 0..256 {
-    first = Source.parse(disassemble([u8(opcode), 0xab], listing, set)).lines[0].text
+    first = Source.parse(disassemble([u8(opcode), 0xab], listing, set).text).lines[0].text
     if listing.decoder.names.get(u8(opcode)) is some(name) {
       expect first == name.replace("n", "AB")
     } else {
@@ -188,9 +190,11 @@ fn reached_in(program: Program, listing: Listing, set: InstructionSet) -> Set<In
   reached
 }
 
-// Reads a disassembly's text alone, and checks that just its reached jumps' targets have labels.
-fn check_labels(text: Str, size: Int, reached: Set<Int>, set: InstructionSet) {
-  var defined = List<Text>(), used = Set<Text>(), address = 0
+// Reads a disassembly's text, and checks that just its reached jumps' targets have labels, and that
+// just the jumps that lose one are listed.
+fn check_labels(disassembly: Disassembly, size: Int, reached: Set<Int>, set: InstructionSet) {
+  text = disassembly.text
+  var defined = List<Text>(), used = Set<Text>(), lost = List<u8>(), address = 0
   for row in text.lines() {
     (statement, some(comment)) = row.cut_text(" # ") else {
       expect row == "at_{address.hex(2)}:"
@@ -203,6 +207,7 @@ fn check_labels(text: Str, size: Int, reached: Set<Int>, set: InstructionSet) {
     is_whole_jump = set.is_jump[bytes[0]] and bytes.size == set.lengths[bytes[0]]
     if is_whole_jump and not reached.has(address) {
       expect statement.contains(hex.byte(bytes[1]))
+      if bytes[1] <= size { lost.push(u8(address)) }
     } else if is_whole_jump and bytes[1] <= size {
       // The target's line is the last that begins at or before it.
       start = if bytes[1] == size { size } else { start_of_line(text, bytes[1]) }
@@ -217,6 +222,7 @@ fn check_labels(text: Str, size: Int, reached: Set<Int>, set: InstructionSet) {
   }
 
   expect defined == used.keys().sorted()
+  expect disassembly.unreached_jumps == lost
 }
 
 fn start_of_line(text: Str, target: u8) -> Int {
@@ -254,10 +260,10 @@ test "wherever a NOP is added, each reached jump lands on the same byte, and not
       if rng.below(3) == 0 { byte = jumps[rng.below(jumps.size)] }
     }
 
-    text = disassemble(program, listing, set)
+    disassembly = disassemble(program, listing, set)
     reached = reached_in(program, listing, set)
-    check_labels(text, program.size, reached, set)
-    lines = assembler.assemble(Source.parse(text), set).layout.lines
+    check_labels(disassembly, program.size, reached, set)
+    lines = assembler.assemble(Source.parse(disassembly.text), set).layout.lines
     for at, after in lines {
       // The NOP goes before a line's label, and not between the two.
       if at > 0 and lines[at - 1].line.label is not none { continue }

@@ -135,6 +135,17 @@ fn read_source(file: cli.FileOrDash) -> Source {
   so_far
 }
 
+fn write_disassembly(program: Program, listing: Listing) {
+  disassembly = disassemble(program, listing, InstructionSet.new(listing))
+  for address in disassembly.unreached_jumps {
+    io.print_error(
+      "opcodes: warning: no path reaches the jump at {hex.byte(address)}, so its target stays in hex"
+    )
+  }
+
+  write(disassembly.text)
+}
+
 fn run_program(decoder: Decoder, program: Program, options: RunOptions) -> u8 {
   if program.is_empty() { fail bad_input("the program is empty") }
 
@@ -182,10 +193,8 @@ fn perform(options: Options) -> u8 {
       return run_program(decoder, program, run)
     }
     :asm(file) => write(assemble_file(file, Listing.new(decoder)).hex_text())
-    :disasm(file, disasm) => {
-      (program, listing) = (read_program(file, disasm.binary), Listing.new(decoder))
-      write(disassemble(program, listing, InstructionSet.new(listing)))
-    }
+    :disasm(file, disasm) =>
+      write_disassembly(read_program(file, disasm.binary), Listing.new(decoder))
     :catalog(catalog) => write(Listing.new(decoder).unassigned(catalog.only))
     :explain(digits) => {
       opcode = hex.parse_byte(digits) else fail bad_input("an opcode is two hex digits, such as 8E")

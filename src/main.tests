@@ -541,11 +541,22 @@ test "an opcode's effect makes it a jump, whatever its name" with scenarios {
       and printed.stdout.lines() == [
         "JMP 04          # 00  11 04",
         "VIA [04+X]      # 02  12 04",
-        "at_04:",
-        "BZ at_09,04     # 04  13 09 04",
-        "GO at_04        # 07  10 04",
-        "at_09:",
+        "BZ 09,04        # 04  13 09 04",
+        "GO 04           # 07  10 04",
         "STOP            # 09  00",
+      ]
+    expect printed.stderr == unreached("04") + unreached("07")
+
+    // Nothing is reached through VIA, so this has it last.
+    expect run_command("--decoder mine.rows disasm -", input: "11 02 13 07 02 10 02 12 02").stdout
+        .lines()
+      == [
+        "JMP 02          # 00  11 02",
+        "at_02:",
+        "BZ at_07,02     # 02  13 07 02",
+        "GO at_02        # 05  10 02",
+        "at_07:",
+        "VIA [02+X]      # 07  12 02",
       ]
   })
 }

@@ -10,7 +10,12 @@ pub data Piece { address: u8, bytes: List<u8> }
 pub data Target { label: u8, offset: u8 = 0 }
 
 // Each piece has an item in `targets`, which is none unless it's to be written with a label.
-pub data Outline { pieces: List<Piece>, targets: List<Target?>, labels: Set<u8> }
+pub data Outline {
+  pieces: List<Piece>,
+  targets: List<Target?>,
+  labels: Set<u8>,
+  unreached_jumps: List<u8>,
+}
 
 spec fn Piece.end(self) -> Int { @address + @bytes.size }
 
@@ -53,7 +58,8 @@ pub fn Outline.new(program: Program, set: InstructionSet) -> Outline {
   claim result.targets.size == result.pieces.size
   claim every at, piece in result.pieces {
     (result.targets[at] is not none)
-      == (piece.can_take_label(program.size, set) and paths.is_reached(piece.address, program, set))
+        == (piece.can_take_label(program.size, set)
+          and paths.is_reached(piece.address, program, set))
       and if result.targets[at] is some(target) {
         target.label + target.offset == piece.bytes[1]
           and target.is_anchored(result.pieces, program.size)
@@ -65,9 +71,31 @@ pub fn Outline.new(program: Program, set: InstructionSet) -> Outline {
     result.labels.has(label) == any target in result.targets { target?.label == label }
   }
 
+  // The jumps that lack a label only because they aren't reached are listed, for a warning.
+  claim every address: u8 {
+    result.unreached_jumps.has(address) == any piece in result.pieces {
+      piece.address == address
+        and piece.can_take_label(program.size, set)
+        and not paths.is_reached(address, program, set)
+    }
+  }
+
   pieces = divide(program, set)
-  targets = pieces.map(piece => locate(try piece.destination(set), pieces, program.size))
-  Outline { pieces, targets, labels: Set.of(targets.filter_map(target => target?.label)) }
+  reached = paths.reached_addresses(program, set)
+  targets = pieces.map(piece => {
+    if reached.has(piece.address) { piece.target(pieces, program.size, set) } else { none }
+  })
+
+  unreached = pieces.filter(piece => {
+    not reached.has(piece.address) and piece.target(pieces, program.size, set) is not none
+  })
+
+  Outline {
+    pieces,
+    targets,
+    labels: Set.of(targets.filter_map(target => target?.label)),
+    unreached_jumps: unreached.map(piece => piece.address),
+  }
 }
 
 fn divide(program: Program, set: InstructionSet) -> List<Piece> {
@@ -87,8 +115,12 @@ pub fn Piece.is_cut_short(self, set: InstructionSet) -> Bool {
   @bytes.size < set.lengths[@bytes[0]]
 }
 
-fn Piece.destination(self, set: InstructionSet) -> u8? {
-  if set.is_jump[@bytes[0]] and not @is_cut_short(set) { @bytes[1] } else { none }
+fn Piece.target(self, pieces: [Piece], end: Int, set: InstructionSet) -> Target? {
+  if set.is_jump[@bytes[0]] and not @is_cut_short(set) {
+    locate(@bytes[1], pieces, end)
+  } else {
+    none
+  }
 }
 
 // A target moves with the piece that holds it, or with the program's end. Memory beyond that

@@ -47,12 +47,18 @@ for first in 0 1; do
 done
 
 # So does a memory that's full of jumps, each into the middle of the next.
-awk 'BEGIN { for (i = 0; i < 256; i += 2) printf "10\n%02X\n", (i + 3) % 256 }' > jumps.hex
+awk 'BEGIN { for (i = 0; i < 256; i += 2) printf "11\n%02X\n", (i + 3) % 256 }' > jumps.hex
 "$PROGRAM" disasm jumps.hex > jumps.s
 [ "$(grep -c '^at_..:$' jumps.s)" = 128 ]
-expect_text jumps.s 'JMP at_00+01    # FE  10 01'
+expect_text jumps.s 'JZ at_00+01     # FE  11 01'
 expect_exit 0 "$PROGRAM" asm jumps.s
 sed 's/#.*//' out | tr -s ' ' '\n' | diff - jumps.hex
+
+# After a HALT, each jump gets a warning in place of its label.
+sed '1s/11/00/; 2s/03/00/' jumps.hex > halted.hex
+expect_exit 0 "$PROGRAM" disasm halted.hex
+[ "$(grep -c '^JZ .. ' out)" = 127 ]
+[ "$(grep -c 'no path reaches the jump' err)" = 127 ]
 
 # A source may have any number of labels and names, but an endless program is refused.
 awk 'BEGIN {
