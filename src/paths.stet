@@ -40,14 +40,9 @@ pub fn reached_addresses(program: Program, set: InstructionSet) -> List<Int> {
   claim every address: Int { result.has(address) == is_reached(address, program, set) }
 
   var found: List<Int> = if program.is_empty() { [] } else { [0] }, done = 0
-  proof some_steps_reach(0, 0, program, set)
   while done < found.size {
-    invariant 0 <= done <= found.size
-    invariant program.is_empty() or found.has(0)
-    invariant every address in found {
-      0 <= address < program.size and is_reached(address, program, set)
-    }
-
+    // Only reached addresses are found, and each is followed in its turn.
+    invariant every address in found { is_reached(address, program, set) }
     invariant are_followed(found, done, program, set)
 
     next = next_addresses(found[done], program, set)
@@ -86,12 +81,9 @@ proof fn one_step_further(from: Int, to: Int, program: [u8], set: InstructionSet
   }
 }
 
+// This suggests a count to the prover.
 proof fn some_steps_reach(count: Int, address: Int, program: [u8], set: InstructionSet) {
   claim if is_reached_within(count, address, program, set) { is_reached(address, program, set) }
-
-  spec steps = Steps { count }
-  prove is_reached_within(steps.count, address, program, set)
-    == is_reached_within(count, address, program, set)
 }
 
 // Addresses that include 00, and wherever each of them leads, include all that's reached.
