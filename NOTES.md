@@ -41,7 +41,6 @@ Reading input:
 - In a source, only a comment may have bytes that aren't UTF-8.
 
 Assembling:
-- In a name, `#` begins a comment, even between quotes. So `LD A,#n` becomes `LD A,`.
 - An instruction that fits two opcodes is a fault, even if only one has the right length. So is one
   that fits its opcode with two different sets of values. A word is a value only if it's a defined
   label, so defining `x` can make `ld a,x` fit `ld a,n` as well.

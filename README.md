@@ -1,55 +1,75 @@
 # The Opcodes Nobody Designed
 
-An emulator for the Thrift-8, an invented eight-bit processor whose decoder is 99 rows of bit
-patterns. Its manual has 78 opcodes. The other 178 match some of the same rows, and this command
-finds out what they do.
+This command emulates the Thrift-8, an invented eight-bit processor, and finds out what its
+undocumented opcodes do. It's for people who enjoy the accidental instructions of old computers.
+
+The Thrift-8's decoder is 99 rows of bit patterns, and its manual has 78 opcodes. The other 178 are
+accidents, which match some of the same rows and so do strange but repeatable things. You can catalog
+them, use them in programs, and change the rows to invent a processor of your own.
+
+## Getting started
+Build the command in this folder, and have it catalog the accidents:
 
     stet build -o tmp/opcodes
+    tmp/opcodes catalog
 
-    tmp/opcodes map                              # all 256 opcodes at a glance
-    tmp/opcodes catalog                          # each unassigned one, with transfers and timing
-    tmp/opcodes catalog --only hang              # or duplicate, or hybrid
-    tmp/opcodes explain 69                       # one opcode, and the rows that it fires
-    tmp/opcodes run examples/count-bits.hex      # a program that uses 69 to count bits
-    tmp/opcodes asm examples/count-bits.s        # the same program, from source
-    tmp/opcodes disasm examples/count-bits.hex   # and back, with its accident explained
-    echo 8E 41 D7 | tmp/opcodes run --trace -    # watch the buses, up to a hang
-
-Opcode 69 fires the rows of two instructions, whose results meet on one bus. It clears A's lowest
-set bit:
+It prints an entry for each of the 178, and then the totals. This is the entry for opcode 69:
 
     69  hybrid, from rows of DEC A (49) + TEST A (61)
         3 steps, 1 byte: A = A & (A-1); Z = (new A == 0)
           T1  idle
           T2  A & (A-1) -> A, Z; T0 -> next
 
-Numbers are in hex, `n` is the byte after the opcode, and `[n]` is the memory at that address. An
-effect's formulas use the values from before the instruction, and its steps include the fetch. Also
-try 1C (jump if greater), 35 (return if zero), 8E (load both registers) and 3D (hang if Z is set).
+That opcode fires the rows of two instructions, whose results meet on one bus, and so it clears A's
+lowest set bit. The second line gives its timing and its effect, and the rest give each step's
+transfers. Numbers are in hex, `n` is the byte after the opcode, and `[n]` is the memory at that
+address. An effect's formulas use the values from before the instruction, and its steps include the
+fetch.
+
+One of the examples uses 69 to count the bits that are set in B7:
+
+    tmp/opcodes run examples/count-bits.hex
+
+It prints the count, and then says how the run ended:
+
+    6
+    halted at 0C after 24 instructions and 68 steps
+    A=0A X=36 S=00 PC=0D Z=0 C=0
+
+Here are the other things to try:
+
+| Command | What it does |
+|-|-|
+| `tmp/opcodes map` | It draws all 256 opcodes as a grid. |
+| `tmp/opcodes catalog --only hang` | It lists one class, which is `hang`, `duplicate` or `hybrid`. |
+| `tmp/opcodes explain 69` | It describes one opcode, and quotes the rows that it fires. |
+| `tmp/opcodes asm examples/count-bits.s` | It assembles the counting program from its source. |
+| `tmp/opcodes disasm examples/count-bits.hex` | It turns that program back into source. |
+| `tmp/opcodes run --trace examples/hello.hex` | It shows the buses at each step of a run. |
+
+Some other accidents are worth a look with `explain`. Opcode 1C jumps if greater, 35 returns if zero,
+8E loads both registers, and 3D hangs if Z is set.
 
 ## The processor
-It has 256 bytes of memory, an output port, the registers A, X, S and PC, the flags Z and C, and a
-scratch register W. Step T0 fetches an opcode. In T1 to T7, every row that matches the opcode, the
-flags and the step enables its transfer:
+The processor has 256 bytes of memory, an output port, the registers A, X, S and PC, the flags Z and
+C, and a scratch register W. Step T0 fetches an opcode. In T1 to T7, every row that matches the
+opcode, the flags and the step enables its transfer:
 
     01x01xxx xx T2 right-1 -> result
     011xxxxx xx T2 right -> result
 
 A bus carries the AND of its sources. The next step comes from a bus too, so an opcode that asks for
-both T3 and T5 goes back to T1.
+both T3 and T5 goes back to T1. Each accident is in one of three classes:
 
-- A **hang** repeats its steps without fetching another instruction.
-- A **duplicate** has the same effect as a documented opcode, though its timing may differ.
+- A **hang** repeats its steps without fetching another instruction. A program that loops isn't one.
+- A **duplicate** has the same effect as a documented opcode, though its timing may differ. Effects
+  are compared by their values, so A+A is a duplicate of A<<1.
 - A **hybrid** is any other unassigned opcode.
 
 To invent your own processor, edit the rows. The file's first lines list the transfers.
 
     tmp/opcodes rows > tmp/mine.rows
     tmp/opcodes --decoder tmp/mine.rows map
-
-Effects are compared by their values, so A+A is a duplicate of A<<1. With very tangled rows, such as
-six steps that each follow a pointer and store through it, that would take too long. A hybrid that
-may then really be a duplicate, or match another hybrid, is marked "too tangled to be sure".
 
 ## Running a program
 A program is hex bytes with `#` comments, or raw bytes with `--binary`. It's loaded at 00, with
@@ -60,7 +80,7 @@ bad input to `run`, though `asm` and `disasm` accept one.
 
 In hex, source and decoders, a line ends with LF, CR LF or a CR alone, even inside a comment or quotes.
 
-## Assembling and disassembling
+## Assembling
 This is examples/count-bits.s. `run --source` assembles and runs it, and `asm` prints it as hex.
 
     # Counts the bits that are set in B7, with an opcode that isn't in the manual.
@@ -99,9 +119,11 @@ Extra spaces, and spaces beside punctuation, don't matter outside quotes.
 An instruction that can hang gets a warning on standard error. A fault, such as more than 256 bytes,
 is reported with its line's number, and the exit code is 2.
 
-`disasm` reads a program as `run` does, and goes straight through it from 00, without telling code
-from data. It writes an opcode with `?` unless its name would assemble back to the same bytes, and
-an instruction that's cut short as `data`. An accident's comments have its heading, timing and effect:
+## Disassembling
+`disasm` reads a program as `run` does, and divides all of it into instructions from 00, even the
+bytes that are data. It writes an opcode with `?` unless its name would assemble back to the same
+bytes. An instruction that's cut short is written as `data`, so it never has a label for a value. An
+accident's comments have its heading, timing and effect:
 
     at_04:
     INC X           # 04  42
@@ -113,10 +135,10 @@ A jump's target is written with a label, so you can add or remove instructions a
 result. A **jump** is any opcode, named or not, for which `explain` gives `PC = n` for some flags, or
 would but for the chance that one of its own stores lands on n. So CALL and 1C are jumps, and RET and
 35 aren't. A label is `at_` and its address. A target inside an instruction is written as `at_04+01`,
-and one just after the last byte gets a label on the last line. A target beyond that stays in hex.
+and one just after the last byte gets a label on the last line.
 
 Text can look like a jump, so a jump gets a label only if its own address is **reached**. 00 is
-reached. From the opcode at a reached address, even inside a line, so are:
+reached. From the opcode at a reached address, even inside a line, a path goes on to:
 - the address as many bytes on as `explain` gives, for any flags under which it doesn't halt;
 - its target, if it's a whole jump;
 - the address just after it, if one effect both sets PC and stores to memory, as CALL's does.
@@ -124,7 +146,21 @@ reached. From the opcode at a reached address, even inside a line, so are:
 A path stops at the program's end. A jump that loses its label this way stays in hex, and gets a
 warning on standard error with its address. The exit code is still 0.
 
-When you patch a disassembly:
+## Limits
+The catalog has these limits:
+- **Some hybrids are "too tangled to be sure".** Comparing very tangled effects would take too long,
+  as when six steps each follow a pointer and store through it. A hybrid that may then really be a
+  duplicate, or match another hybrid, gets that mark. It doesn't need contrived rows. It came up in 2
+  of about 1,000 random decoders, both with over 120 rows.
+- **A duplicate can't always stand in for its original.** The two are compared on the same memory, so
+  swapping one for the other can change a program, or an opcode, that reads that very byte.
+
+Source has these limits:
+- **`#` begins a comment in a name,** even between quotes, and in a decoder too. After
+  `name 04 LD A,#FF`, the name is just `LD A,`, so the line `LD A,#41` assembles to 04.
+- **An opcode that always jumps is at most 2 bytes long,** so it can't take its target from a third.
+
+A disassembly that you patch may no longer work, for these reasons:
 - **Addresses of data stay in hex,** as in `LD A,[0A]`, and so do all other values, such as an address
   of code that's pushed. If you move what they point to, even by adding an instruction before it, you
   have to change them yourself.
@@ -132,12 +168,18 @@ When you patch a disassembly:
   them, and you have to change those too.
 - **Data that a path runs into is taken for code.** If it looks like a jump, it gets a label, and
   changes when that label moves.
+- **Data can swallow a real jump's opcode.** That jump gets no label and no warning. In
+  `10 03 44 10 06 00 86 41 01 00`, the data byte 44 takes the opcode of `JMP 06` as its operand.
+- **A target beyond the end stays in hex,** with no warning, so a patched program can grow into it.
+  `10 04 01` halts silently, but with two NOPs at its top, `JMP 04` lands on `OUT A`.
+- **A jump goes by how its effect is written.** One with `PC = n & (n | A)` gets no label, even as a
+  duplicate of JMP.
 
 ## What's proved
 These hold for any rows, and not just the Thrift-8's. Reading the input and printing the answers
 aren't proved, and no proof rules out a crash.
 
-Running:
+This is proved about a run:
 - A transfer is enabled exactly when a row for it matches, for every opcode alike.
 - Shuffling or repeating the rows changes no opcode's steps, class, original or effect.
 - Each bus carries the AND of its sources. So does a register that's loaded, as when PC or S is
@@ -147,18 +189,18 @@ Running:
   instruction that halts or hangs. Stopping at `--limit`, and not before, is only tested.
 - An instruction halts exactly when one of its steps stops the clock.
 
-The catalog:
+This is proved about the catalog:
 - Every opcode without a name gets a class.
 - It's a hang exactly when, for some value of the flags, its steps repeat and never reach a fetch or
   a halt. The steps that are found to repeat are the ones that do, in that order.
 - Wherever an opcode doesn't hang, its effect gives the registers, flags, memory and output that
   running it would, and says whether it halts.
 - A duplicate's original is documented. From the same registers, flags and memory, the two do the
-  same thing, apart from their timing and what they leave in W. Swapping one for the other can still
-  change a program that reads that very byte. That every duplicate gets found is only tested.
+  same thing, apart from their timing and what they leave in W. That every duplicate gets found is
+  only tested.
 
-Assembling and disassembling, given each opcode's length, how far on it may go, and whether it jumps or
-calls. Working those out is only tested:
+The proofs about `asm` and `disasm` take as given each opcode's length, how far on it may go, and
+whether it jumps or calls. Working those out is only tested. This is proved from them:
 - If a source assembles, its lines' bytes follow each other from 00, and each instruction is as long
   as its opcode. That a correct source does assemble is only tested. So is which opcode and values a
   name stands for.
@@ -171,8 +213,7 @@ calls. Working those out is only tested:
 - It picks out for a warning just the jumps that lack a label only because they aren't reached.
   Printing those warnings, and each jump with its label or in hex, is only tested.
 
-It doesn't follow that a patched program still works. Besides the limits above, a real jump that
-follows data may be taken for an operand, and then gets no label and no warning.
+It doesn't follow that a patched program still works, as the limits above explain.
 
 ## What's only tested
 - Whole runs match a slow model, on random rows in shuffled order. That includes handing the bytes
@@ -193,8 +234,8 @@ follows data may be taken for an operand, and then gets no label and no warning.
   jumps are written with labels just where a path that follows `explain`'s text reaches them. On the
   Thrift-8, adding a NOP between two instructions of a random disassembly leaves each labeled jump
   landing on the same byte, and changes no other byte.
-- Reading programs, source and rows, `--limit` and the exit codes. Random files of each kind give the
-  same answers with each line ending.
+- Reading programs, source and rows is checked with examples, and so are `--limit` and the exit codes.
+  Random files of each kind give the same answers with each line ending.
 
 ## What's checked at run time
 - Each formula in an effect is built only from earlier ones. The proof about effects relies on that,
