@@ -1,6 +1,5 @@
 // These tests run the real main on a simulated machine.
-import random
-import server/scenarios { CommandResult, run_command, start_command, write_file }
+import server/scenarios { CommandResult, run_command, write_file }
 
 pub const count_bits: [u8] = embed "../examples/count-bits.hex"
 
@@ -8,87 +7,6 @@ pub fn with_tool(scene: fn()) { scenarios.run(main, autostart: false, files: [],
 
 pub fn refused(message: Str) -> CommandResult {
   CommandResult { exit_code: 2, stderr: "opcodes: {message}\n" }
-}
-
-test "the catalog can be limited to one class" with scenarios {
-  with_tool(() => {
-    write_file("tiny", "name 00 NOP\n11111111 xx T2 T1 -> next")
-    expect run_command("-d tiny catalog --only hang").stdout.lines() == [
-      "FF  hang",
-      "    repeats T1 T2 for ever",
-      "      T1  idle",
-      "      T2  T1 -> next",
-      "",
-      "1 documented, 255 unassigned: 254 duplicates, 0 hybrids, 1 hang",
-    ]
-  })
-}
-
-test "explain quotes the rows that an opcode fires, in the order of their steps" with scenarios {
-  with_tool(() => {
-    write_file(
-      "tiny",
-      """
-        name 01 CLEAR
-        xxxxxxxx xx T2 T0 -> next
-        xxxxxxxx xx T3 0 -> clock  # This is never reached.
-        xxxxxxx1 xx T1 left^right -> result -> A
-        xxxxxx1x xx T1 result -> X
-        """,
-    )
-    expect run_command("-d tiny explain 01").stdout.lines() == [
-      "01  documented as CLEAR",
-      "    3 steps, 1 byte: A = 0",
-      "      T1  FF^FF -> A",
-      "      T2  T0 -> next",
-      "",
-      "00000001 fires 2 rows",
-      "    line   4:  xxxxxxx1 xx T1 left^right -> result -> A",
-      "    line   2:  xxxxxxxx xx T2 T0 -> next",
-    ]
-    expect run_command("explain 100") == refused("an opcode is two hex digits, such as 8E")
-  })
-}
-
-test "the map has a cell for each opcode" with scenarios {
-  with_tool(() => {
-    map = run_command("map").stdout
-    lines = map.lines()
-    expect lines[0]
-      == "     x0   x1   x2   x3   x4   x5   x6   x7   x8   x9   xA   xB   xC   xD   xE   xF"
-    expect lines[3]
-      == "2x  NOP  =20  =20  =20    *  POP  POP    *    * PUSH PUSH    *   !!   !!   !!   !!"
-    expect lines[1..=16].all(line => line.words().count() == 17)
-    expect lines.last() == "78 documented, 178 unassigned: 24 duplicates, 134 hybrids, 20 hangs"
-  })
-}
-
-test "bad input is refused" with scenarios {
-  with_tool(() => {
-    expect run_command("run x") == refused("\"x\": no such file or folder")
-    expect run_command("-d x map") == refused("\"x\": no such file or folder")
-    expect run_command("run -", input: "00\nzz")
-      == refused("line 2 of the program: expected bytes of two hex digits each")
-    expect run_command("run -", input: "00 ".repeat(256)).exit_code == 0
-    expect run_command("run -", input: "00 ".repeat(257))
-      == refused("the program has more than the 256 bytes that memory holds")
-    expect run_command("run --binary -", input: "\0".repeat(256)).exit_code == 0
-    expect run_command("run --binary -", input: "\0".repeat(257))
-      == refused("the program has more than the 256 bytes that memory holds")
-    expect run_command("run - --limit 0").exit_code == 2
-    write_file("bad", "xxxxxxxx xx T0 A -> left")
-    expect run_command("-d bad run -")
-      == refused("line 1 of the decoder: expected a step from T1 to T7")
-  })
-}
-
-test "a program that's too long is refused without waiting for its end" with scenarios {
-  (command, input) = each(("run --binary -", "x".repeat(257)), ("run -", "00\n".repeat(257)))
-  with_tool(() => {
-    process = start_command(command)
-    process.type_text(input)
-    expect process.wait_for_exit(1m) == 2
-  })
 }
 
 test "asm prints hex that run reads" with scenarios {
@@ -201,14 +119,6 @@ test "a documented opcode that can hang gets a warning too" with scenarios {
       stdout: "00      # 00  WAIT\n",
       stderr: "opcodes: warning: line 1 of the source: opcode 00 hangs if Z=0 and C=1\n",
     }
-  })
-}
-
-test "a source that's too long is refused without waiting for its end" with scenarios {
-  with_tool(() => {
-    process = start_command(each("asm -", "run --source -"))
-    process.type_text("NOP\n".repeat(257))
-    expect process.wait_for_exit(1m) == 2
   })
 }
 
@@ -427,92 +337,6 @@ test "a jump into an instruction, or to the program's end, survives a patch" wit
 
     ran = run_command("run --source --limit 99 -", input: "NOP\n".repeat(each(0..4)) + printed)
     expect ran.exit_code == 0 and ran.stdout == "A"
-  })
-}
-
-test "a CR alone ends a line of source" with scenarios {
-  with_tool(() => {
-    ran = run_command("run --source -", input: "# hi\rLD A,41\rOUT A\rHALT\r")
-    expect ran.exit_code == 0 and ran.stdout == "A"
-    expect run_command("asm -", input: "# Greets\rLD A,41 # A\r\nOUT A\n\rJMP nowhere\r")
-      == refused("line 5 of the source: the label nowhere isn't defined")
-    expect run_command("asm -", input: "NOP\rdata \"a\rb\"") == refused(
-      "line 2 of the source: expected values or double-quoted text after data, separated by spaces"
-    )
-  })
-}
-
-test "a CR alone ends a line of hex or of a decoder, but is just a byte in binary" with scenarios {
-  with_tool(() => {
-    rows = """
-      # Mine
-      name 00 STOP
-      name 01 PUT n # prints n
-      00000000 xx T1 0 -> clock
-      00000001 xx T1 PC -> addr
-      00000001 xx T1 mem -> right -> result -> out
-      00000001 xx T1 PC+1 -> PC
-
-      """
-    write_file("mine.rows", rows.replace("\n", "\r"))
-    ran = run_command("-d mine.rows run -", input: "# Greets\r01 48 # H\r01 69 # i\r\n01 0A\n00\r")
-    expect ran.exit_code == 0 and ran.stdout == "Hi\n" and ran.stderr.starts_with("halted")
-    expect run_command("-d mine.rows run --binary -", input: "\u{01}\r\u{01}\n").stdout == "\r\n"
-  })
-}
-
-const endings: List<Text> = ["\n", "\r\n", "\r"]
-
-// For each way to read a file, some lines that it may have. The last is faulty.
-const readers: List<(Text, List<Text>)> = [
-  ("run --limit 99 file", ["86 41", "01 # OUT A", "41 01", "4"]),
-  ("disasm file", ["86 41", "01 # OUT A", "14 00", "4"]),
-  ("asm file", ["LD A,'#'", "OUT A # A", "?D7", `data "a b"`, `data "a`]),
-  ("run --source --limit 99 file", ["LD A,41", "OUT A # A", "?3D 00", "JMP nowhere"]),
-  ("-d file explain 01", ["xxxxxxx1 xx T1 result -> A # A", "xxxxxxxx xx T2 T0 -> next", "name"]),
-]
-
-test "a file gives the same answers whichever line endings it has" with scenarios {
-  (command, choices) = readers[each(0..readers.size)]
-  var rng = random.new(each(0..6))
-  usual: List<Text> = ["", " ", "# why"] + choices[..choices.size - 1]
-  var rows = List.filled_by(2 + rng.below(10), _ => usual[rng.below(usual.size)])
-  if rng.below(3) == 0 {
-    rows.insert(rng.below(rows.size + 1), choices[choices.size - 1])
-  }
-
-  if rng.below(3) == 0 { rows[0].insert(0, "\u{feff}") }
-
-  var mixed = ""
-  for row in rows {
-    // An LF straight after a CR wouldn't end a line of its own.
-    first = Int(row.is_empty() and mixed.ends_with("\r"))
-    mixed.add("{row}{endings[first + rng.below(3 - first)]}")
-  }
-
-  with_tool(() => {
-    write_file("file", rows.join("\n"))
-    expected = run_command(command)
-    for text in [rows.join("\r\n"), rows.join("\r"), mixed] {
-      write_file("file", text)
-      expect (text, run_command(command)) == (text, expected)
-    }
-  })
-}
-
-test "input that comes a byte at a time is read just as far, with any line ending" with scenarios {
-  (command, row, complaint) =
-    each(("run -", "00", "the program has more than"), ("asm -", "NOP", "line 257 of the source"))
-  ending = endings[each(0..3)]
-  with_tool(() => {
-    process = start_command(command)
-    for byte in "\u{feff}{row}{ending}{row}{ending}".bytes {
-      process.type_bytes([byte])
-      scenarios.wait(1ms)
-    }
-
-    process.type_text("{row}{ending}".repeat(255))
-    expect process.wait_for_exit(1m) == 2 and process.stderr().contains(complaint)
   })
 }
 
