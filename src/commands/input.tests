@@ -23,6 +23,14 @@ test "bad input is refused" with scenarios {
   })
 }
 
+test "a decoder can't use a wire that the processor lacks" with scenarios {
+  with_tool(() => {
+    write_file("mine.rows", "name 00 STOP\n00000001 xx T1 A -> X\n")
+    expect run_command("--decoder mine.rows map")
+      == refused("line 2 of the decoder: the processor has no wire for that transfer")
+  })
+}
+
 test "a program that's too long is refused without waiting for its end" with scenarios {
   (command, input) = each(("run --binary -", "x".repeat(257)), ("run -", "00\n".repeat(257)))
   with_tool(() => {

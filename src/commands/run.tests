@@ -102,6 +102,13 @@ test "a program that jumps to itself keeps fetching, so it isn't a hang" with sc
   })
 }
 
+test "what a program prints before the limit is kept" with scenarios {
+  with_tool(() => {
+    ran = run_command("run --limit 7 -", input: "86 41 01 41 10 02\n")
+    expect ran.exit_code == 4 and ran.stdout == "AB" and ran.stderr.starts_with("reached the limit")
+  })
+}
+
 test "a trace shows each step" with scenarios {
   with_tool(() => {
     expect run_command("run --trace -", input: "8E 41 00").stdout.lines() == [
@@ -110,6 +117,20 @@ test "a trace shows each step" with scenarios {
       "    T6  W -> A, X, Z; T0 -> next                          addr=FF left=00 right=41 result=41",
       "02  T0  fetch 00, HALT                                    A=41 X=41 S=00 PC=02 Z=0 C=0",
       "    T1  stop the clock                                    addr=FF left=FF right=FF result=FF",
+    ]
+  })
+}
+
+test "a trace of a hang stops where a step would repeat" with scenarios {
+  with_tool(() => {
+    ran = run_command("run --trace -", input: "8E 41 D7 07\n")
+    expect ran.exit_code == 1 and ran.stderr.starts_with("opcode D7 at 02 hung")
+    expect ran.stdout.lines() == [
+      "00  T0  fetch 8E, unassigned                              A=00 X=00 S=00 PC=00 Z=0 C=0",
+      "    T1  [PC] -> W; PC+1 -> PC; T6 -> next                 addr=01 left=FF right=41 result=41",
+      "    T6  W -> A, X, Z; T0 -> next                          addr=FF left=00 right=41 result=41",
+      "02  T0  fetch D7, unassigned                              A=41 X=41 S=00 PC=02 Z=0 C=0",
+      "    T1  [PC] -> W; PC+1 -> PC; T3 & T5 = T1 -> next       addr=03 left=FF right=07 result=07",
     ]
   })
 }
