@@ -1,9 +1,6 @@
 import random
-import ./decoder { Decoder }
-import ./listing { Listing }
+import ./decoders { set_of, thrift8_set }
 import ./thrift8
-
-fn thrift8_set() -> InstructionSet { InstructionSet.new(Listing.new(thrift8.load())) }
 
 fn bytes_of(text: Str) -> List<u8> { bytes_under(thrift8_set(), text) }
 
@@ -124,7 +121,7 @@ test "a word is a value only if it's a defined label" {
 // Every opcode is four bytes long.
 fn long_set() -> InstructionSet {
   rows = List.filled_by(3, i => "xxxxxxxx xx T{i + 1} PC+1 -> PC").join("\n")
-  InstructionSet.new(Listing.new(Decoder.parse("name 01 SUM n+n+n\n{rows}")))
+  set_of("name 01 SUM n+n+n\n{rows}")
 }
 
 test "a plus may be the name's or a value's, so long as only one can be meant" {

@@ -1,4 +1,5 @@
 import random
+import ./decoders
 import ./model
 
 test "rows, names, comments and blank lines" {
@@ -23,7 +24,7 @@ test "every wire can be written" {
 test "any row reads back as it was written" {
   var rng = random.new(each(0..20))
   var rows = model.random_rows(edit rng)
-  text = rows.map(row => model.row_text(row)).join("\n")
+  text = decoders.rows_text(rows)
   for edit row in rows { row.pattern.bits &= row.pattern.mask }
   expect Decoder.parse(text).rows == rows
 }

@@ -1,8 +1,8 @@
 import random
-import ./decoder { Decoder }
-import ./model
+import ./decoders {
+  jump_rows, listing_of, names_text, random_rows_text, thrift8_listing, thrift8_set,
+}
 import ./reader
-import ./thrift8
 
 // Disassembles a program, checks that it comes back, and returns the statements.
 fn round_trip(program: Program, listing: Listing) -> List<Text> {
@@ -24,11 +24,11 @@ const plain_rows = """
   """
 
 fn statements(names: Str, program: Program) -> List<Text> {
-  round_trip(program, Listing.new(Decoder.parse("{plain_rows}\n{names}")))
+  round_trip(program, listing_of("{plain_rows}\n{names}"))
 }
 
 test "on the Thrift-8, just the documented opcodes are written by name" {
-  listing = Listing.new(thrift8.load())
+  listing = thrift8_listing()
   set = InstructionSet.new(listing)
   for opcode in 0..256 {
     first = Source.parse(disassemble([u8(opcode), 0xab], listing, set).text).lines[0].text
@@ -114,13 +114,13 @@ test "a name that's only ambiguous in hex is used with a label" {
 }
 
 test "the check at the end notices other bytes, and faults" {
-  set = InstructionSet.new(Listing.new(thrift8.load()))
+  set = thrift8_set()
   expect is_faithful("JMP 01", [0x10, 1], set)
   expect not is_faithful(each("JMP 02", "JMP 01\nHALT", "", "JMP"), [0x10, 1], set)
 }
 
 test "the check at the end notices a label that's misplaced, repeated or no jump's target" {
-  set = InstructionSet.new(Listing.new(thrift8.load()))
+  set = thrift8_set()
   expect is_faithful("at_00:\nJMP at_00\nLD A,02", [0x10, 0, 0x86, 2], set)
   wrong = each(
     "at_01:\nJMP at_01\nLD A,02",
@@ -131,6 +131,10 @@ test "the check at the end notices a label that's misplaced, repeated or no jump
   expect not is_faithful(wrong, [0x10, 0, 0x86, 2], set)
 }
 
+fn random_name(edit rng: random.Rng, parts: [Text], most_parts: Int) -> Text {
+  List.filled_by(1 + rng.below(most_parts), _ => parts[rng.below(parts.size)]).join("")
+}
+
 // Few enough that names collide with each other, with labels and with the other statements.
 const name_parts: List<Text> = [
   "n", "n", " n", " ", "LD", "x", ":", ",", "+", "'", "\"", "?", "00", "01", "0a", "data ", "name ",
@@ -139,15 +143,13 @@ const name_parts: List<Text> = [
 
 test "any program comes back from its disassembly, under any rows and names" {
   var rng = random.new(each(0..40))
-  var lines = model.random_rows(edit rng).map(row => model.row_text(row))
-  for opcode in 0..256 {
-    name = List.filled_by(1 + rng.below(5), _ => name_parts[rng.below(name_parts.size)]).join("")
-    if rng.below(3) > 0 and not name.cut('#').0.is_blank() {
-      lines.push("name {hex.byte(u8(opcode))} {name}")
-    }
-  }
+  rows = random_rows_text(edit rng)
+  names = names_text(_ => {
+    name = random_name(edit rng, name_parts, 5)
+    if rng.below(3) > 0 and not name.cut('#').0.is_blank() { name } else { none }
+  })
 
-  listing = Listing.new(Decoder.parse(lines.join("\n")))
+  listing = listing_of(rows + names)
   for size in [1, 2, rng.below(256), 256] {
     _ = round_trip(
       List.filled_by(size, _ => u8(rng.below(if rng.below(3) == 0 { 2 } else { 256 }))),
@@ -233,14 +235,13 @@ fn start_of_line(text: Str, target: u8) -> Int {
 
 test "under any rows and names, just the reached jumps' targets get labels" {
   var rng = random.new(each(0..30))
-  var lines = model.random_rows(edit rng, rng.below(40)).map(row => model.row_text(row))
-  for opcode in 0..256 {
-    if rng.below(if opcode < 6 { 1 } else { 8 }) > 0 { continue }
-    name = List.filled_by(1 + rng.below(3), _ => jump_name_parts[rng.below(jump_name_parts.size)])
-    lines.push("name {hex.byte(u8(opcode))} {name.join("")}")
-  }
+  rows = random_rows_text(edit rng, rng.below(40))
+  names = names_text(opcode => {
+    if rng.below(if opcode < 6 { 1 } else { 8 }) > 0 { return none }
+    random_name(edit rng, jump_name_parts, 3)
+  })
 
-  listing = Listing.new(Decoder.parse("{model.jump_rows}\n{lines.join("\n")}"))
+  listing = listing_of(jump_rows + rows + names)
   set = InstructionSet.new(listing)
   for size in [2, 3, 4, 5, 6, 8, rng.below(256), 255, 256] {
     program = random_program(edit rng, size)
@@ -250,7 +251,7 @@ test "under any rows and names, just the reached jumps' targets get labels" {
 }
 
 test "wherever a NOP is added, each reached jump lands on the same byte, and nothing else changes" {
-  listing = Listing.new(thrift8.load())
+  listing = thrift8_listing()
   set = InstructionSet.new(listing)
   jumps = List.filled_by(256, i => u8(i)).filter(opcode => set.is_jump[opcode])
   var rng = random.new(7)

@@ -1,14 +1,12 @@
 import random
 import ./datapath { Machine, Registers }
-import ./decoder { Decoder }
+import ./decoders { jump_rows, listing_of, random_rows_text, set_of }
 import ./model
 import ./reader
 import ./rows { Flags, Row }
 import ./thrift8
 
-fn lengths_of(text: Str) -> List<Length> {
-  InstructionSet.new(Listing.new(Decoder.parse(text))).lengths
-}
+fn lengths_of(text: Str) -> List<Length> { set_of(text).lengths }
 
 test "lengths on the Thrift-8" {
   lengths = lengths_of(thrift8.text())
@@ -28,7 +26,7 @@ test "an opcode that reads n without stepping over it is one byte long, unless i
 }
 
 test "a jump is two bytes long, even if it may go on to its second" {
-  expect lengths_of(model.jump_rows)[..2] == [2, 1]
+  expect lengths_of(jump_rows)[..2] == [2, 1]
 }
 
 test "an opcode can be eight bytes long" {
@@ -53,8 +51,7 @@ fn explained_length(explanation: Str, is_jump: Bool) -> Int {
 
 test "under any rows, an opcode is as long as its explanation says" {
   var rng = random.new(each(0..20))
-  text = model.random_rows(edit rng).map(row => model.row_text(row)).join("\n")
-  listing = Listing.new(Decoder.parse(text))
+  listing = listing_of(random_rows_text(edit rng))
   set = InstructionSet.new(listing)
   for opcode, length in set.lengths {
     explanation = listing.explain(u8(opcode))
@@ -64,7 +61,7 @@ test "under any rows, an opcode is as long as its explanation says" {
 }
 
 // Each row is for half of the opcodes, and its transfer is one of these.
-fn rows_from(edit rng: random.Rng, transfers: [Text]) -> Decoder {
+fn listing_from(edit rng: random.Rng, transfers: [Text]) -> Listing {
   lines = List.filled_by(20, _ => {
     bit = rng.below(8)
     pattern = "{"x".repeat(bit)}{rng.below(2)}{"x".repeat(7 - bit)}"
@@ -72,12 +69,12 @@ fn rows_from(edit rng: random.Rng, transfers: [Text]) -> Decoder {
     "{pattern} {flags} T{1 + rng.below(7)} {transfers[rng.below(transfers.size)]}"
   })
 
-  Decoder.parse(lines.join("\n"))
+  listing_of(lines.join("\n"))
 }
 
 test "an opcode that can't jump ends at the nearest byte that a run may fetch next" {
   var rng = random.new(each(0..10))
-  decoder = rows_from(edit rng, [
+  listing = listing_from(edit rng, [
     "PC+1 -> PC",
     "PC+1 -> PC",
     "PC -> addr",
@@ -87,11 +84,11 @@ test "an opcode that can't jump ends at the nearest byte that a run may fetch ne
   ])
   var machine = model.random_machine(edit rng)
   machine.registers.pc = 0
-  for opcode, length in InstructionSet.new(Listing.new(decoder)).lengths {
+  for opcode, length in InstructionSet.new(listing).lengths {
     var fetched = List<Int>()
     for flags in 0..4 {
       machine.registers.flags = Flags { zero: flags >= 2, carry: flags % 2 == 1 }
-      (fate, after, _) = model.seen_after(decoder.rows, u8(opcode), machine)
+      (fate, after, _) = model.seen_after(listing.decoder.rows, u8(opcode), machine)
       if fate is :fetches { fetched.push(after.registers.pc) }
     }
 
@@ -100,7 +97,7 @@ test "an opcode that can't jump ends at the nearest byte that a run may fetch ne
 }
 
 fn jumps_of(text: Str) -> List<Int> {
-  set = InstructionSet.new(Listing.new(Decoder.parse(text)))
+  set = set_of(text)
   List.filled_by(256, opcode => opcode).filter(opcode => set.is_jump[opcode])
 }
 
@@ -149,8 +146,7 @@ fn is_explained_as_jump(explanation: Str) -> Bool {
 
 test "under any rows, an opcode is a jump just if its explanation says so" {
   var rng = random.new(each(0..20))
-  rows = model.random_rows(edit rng, rng.below(60)).map(row => model.row_text(row))
-  listing = Listing.new(Decoder.parse("{model.jump_rows}\n{rows.join("\n")}"))
+  listing = listing_of(jump_rows + random_rows_text(edit rng, rng.below(60)))
   for opcode, is_jump in InstructionSet.new(listing).is_jump {
     explanation = listing.explain(u8(opcode))
     expect (explanation, is_jump) == (explanation, is_explained_as_jump(explanation))
@@ -202,11 +198,11 @@ test "whatever an opcode stores first, it's a jump just if it goes to n where no
     }
   }
 
-  decoder = Decoder.parse(lines.join("\n"))
-  (listing, machines) =
-    (Listing.new(decoder), List.filled_by(60, _ => machine_with_n_at_41(edit rng)))
+  listing = listing_of(lines.join("\n"))
+  machines = List.filled_by(60, _ => machine_with_n_at_41(edit rng))
   for opcode, is_jump in InstructionSet.new(listing).is_jump {
     explanation = listing.explain(u8(opcode))
-    expect (explanation, is_jump) == (explanation, goes_to_n(decoder.rows, u8(opcode), machines))
+    expect (explanation, is_jump)
+      == (explanation, goes_to_n(listing.decoder.rows, u8(opcode), machines))
   }
 }

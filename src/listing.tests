@@ -1,12 +1,13 @@
 import random
 import ./datapath { Machine }
+import ./decoders { listing_of, names_text, random_rows_text, thrift8_listing }
 import ./model { Model, seen_after }
 import ./reader
 import ./rows { Row }
 import ./thrift8
 
 fn entry_lines(opcode: u8) -> List<Text> {
-  Listing.new(thrift8.load()).entry(opcode).lines().map(line => "{line}")
+  thrift8_listing().entry(opcode).lines().map(line => "{line}")
 }
 
 test "a duplicate's entry names its original, and compares their timing" {
@@ -43,8 +44,8 @@ test "a hybrid's entry names the opcodes that it mixes" {
 
 // Without the carry, E0 tests whether FF - [n+X] is zero, and B0 whether [n+X] ^ FF is.
 test "a hybrid names an earlier one that gets the same effect by other arithmetic" {
-  decoder = Decoder.parse(thrift8.text().replace("1xxxxxxx xx T5 carry -> C", ""))
-  expect Listing.new(decoder).heading(0xe0).ends_with(", with the same effect as B0")
+  listing = listing_of(thrift8.text().replace("1xxxxxxx xx T5 carry -> C", ""))
+  expect listing.heading(0xe0).ends_with(", with the same effect as B0")
 }
 
 // Six steps follow pointers through memory that they change. Then 01 doubles X, as 00 does.
@@ -64,7 +65,7 @@ test "a hybrid that's too tangled to compare is marked, and plain duplicates are
     text.add("\nxxxxxxxx xx T{step} result -> mem")
   }
 
-  listing = Listing.new(Decoder.parse(text))
+  listing = listing_of(text)
   expect listing.heading(0x01).starts_with("hybrid (too tangled to be sure), ")
   expect listing.heading(0x02) == "duplicate of TANGLE (00), with the same timing"
   expect listing.heading(0x03).starts_with("hybrid (too tangled to be sure), ")
@@ -81,7 +82,7 @@ test "conditions are written briefly" {
 }
 
 test "each unassigned opcode is listed once, in order, and in one class" {
-  listing = Listing.new(thrift8.load())
+  listing = thrift8_listing()
   listed = listed_opcodes(listing.unassigned(none))
   expect listed
     == List.filled_by(256, i => u8(i)).filter(opcode => not listing.decoder.names.has(opcode))
@@ -92,11 +93,15 @@ fn listed_opcodes(text: Str) -> List<u8> {
   text.lines().filter_map(line => hex.parse_byte(line.cut_text("  ").0))
 }
 
-test "the order of the rows makes no difference to the catalog" {
-  var rng = random.new(each(0..3)), lines = thrift8.text().lines().map(line => "{line}")
+fn check_order_is_ignored(edit rng: random.Rng, text: Str) {
+  var lines = text.lines().map(line => "{line}")
   rng.shuffle(edit lines)
-  expect Listing.new(Decoder.parse(lines.join("\n"))).unassigned(none)
-    == Listing.new(thrift8.load()).unassigned(none)
+  expect listing_of(lines.join("\n")).unassigned(none) == listing_of(text).unassigned(none)
+}
+
+test "the order of the rows makes no difference to the catalog" {
+  var rng = random.new(each(0..3))
+  check_order_is_ignored(edit rng, thrift8.text())
 }
 
 // Checks that a reader of this entry would expect what the model does.
@@ -164,8 +169,7 @@ fn steps_of(decoder: Decoder, opcode: u8, before: Machine) -> Int {
 }
 
 // Reads each entry of the printed catalog, on a few random machines.
-fn check_catalog(edit rng: random.Rng, take decoder: Decoder, machines: Int) {
-  listing = Listing.new(decoder)
+fn check_catalog(edit rng: random.Rng, listing: Listing, machines: Int) {
   text = listing.unassigned(none)
   entries = text.split_text("\n\n")
   expect entries.size == 256 - listing.decoder.names.size + 1
@@ -178,28 +182,24 @@ fn check_catalog(edit rng: random.Rng, take decoder: Decoder, machines: Int) {
 }
 
 // The text of some random rows, with names for about a third of the opcodes.
-fn random_decoder_lines(edit rng: random.Rng) -> List<Text> {
-  var lines = model.random_rows(edit rng).map(row => model.row_text(row))
-  for opcode in 0..256 {
-    if rng.below(3) == 0 { lines.push("name {hex.byte(u8(opcode))} OP{opcode}") }
-  }
-
-  lines
+fn random_decoder_text(edit rng: random.Rng) -> Text {
+  rows = random_rows_text(edit rng)
+  rows + names_text(opcode => if rng.below(3) == 0 { "OP{opcode}" } else { none })
 }
 
 test "the Thrift-8's catalog says what the model does" {
   var rng = random.new(1)
-  check_catalog(edit rng, thrift8.load(), machines: 30)
+  check_catalog(edit rng, thrift8_listing(), machines: 30)
 }
 
 test "the catalog of any rows says what the model does" {
   var rng = random.new(each(0..40))
-  check_catalog(edit rng, Decoder.parse(random_decoder_lines(edit rng).join("\n")), machines: 3)
+  listing = listing_of(random_decoder_text(edit rng))
+  check_catalog(edit rng, listing, machines: 3)
 }
 
 test "the order of any rows and names makes no difference to the catalog" {
-  var rng = random.new(each(0..10)), lines = random_decoder_lines(edit rng)
-  expected = Listing.new(Decoder.parse(lines.join("\n"))).unassigned(none)
-  rng.shuffle(edit lines)
-  expect Listing.new(Decoder.parse(lines.join("\n"))).unassigned(none) == expected
+  var rng = random.new(each(0..10))
+  text = random_decoder_text(edit rng)
+  check_order_is_ignored(edit rng, text)
 }

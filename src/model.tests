@@ -146,23 +146,3 @@ pub fn random_rows(edit rng: random.Rng, attempts: Int? = none) -> List<Row> {
 
   rows
 }
-
-// Random rows seldom make a jump, so tests add these. Other rows then spoil some of the jumps.
-pub const jump_rows = """
-  xxxxxxx0 xx T1 PC -> addr
-  xxxxxxx0 1x T1 mem -> right -> result -> PC
-  xxxxxxx0 1x T1 T0 -> next
-  """
-
-// Writes a row that has one wire, as a decoder's file would.
-pub fn row_text(row: Row) -> Text {
-  Pattern { mask, bits, zero, carry } = row.pattern
-  var text = ""
-  for bit in reverse 0..8 {
-    text.add(if (mask >> bit) & 1 == 0 { "x" } else { "{(bits >> bit) & 1}" })
-  }
-
-  flags = [zero, carry].map(flag => flag.map(value => "{Int(value)}") else "x").join("")
-  wire = Wire.all.first_where(each => row.wires.has(each)) else panic("a row has a wire")
-  "{text} {flags} T{row.step} {wire.source} -> {wire.destination}"
-}

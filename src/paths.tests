@@ -1,5 +1,4 @@
-import ./decoder { Decoder }
-import ./listing { Listing }
+import ./decoders { set_of }
 
 // 00 halts, 01 is one byte long and 02 may skip two more. The rest go to n: 10 always, 11 only if Z
 // is set and else as three bytes, and 12 as it halts. 20 and 21 store, and 20 goes to X.
@@ -19,9 +18,7 @@ const rows = """
   00110000 xx T1 T1 -> next
   """
 
-fn reached_in(program: Program) -> List<Int> {
-  reached_addresses(program, InstructionSet.new(Listing.new(Decoder.parse(rows)))).sorted()
-}
+fn reached_in(program: Program) -> List<Int> { reached_addresses(program, set_of(rows)).sorted() }
 
 test "a path takes each stride, and ends at a halt or a hang" {
   expect reached_in([0x02, 0x00, 0x01, 0x01, 0x30, 0x01]) == [0, 1, 3, 4]
