@@ -170,7 +170,7 @@ fn random_program(edit rng: random.Rng, size: Int) -> Program {
 }
 
 // Follows the rule for paths, with the timings and effects that `explain` prints.
-fn reached_in(program: Program, listing: Listing, set: InstructionSet) -> Set<Int> {
+fn explained_as_reached(program: Program, listing: Listing, set: InstructionSet) -> Set<Int> {
   var reached = Set<Int>(), pending: List<Int> = [0]
   while pending.pop() is some(address) {
     if address >= program.size or reached.has(address) { continue }
@@ -178,14 +178,9 @@ fn reached_in(program: Program, listing: Listing, set: InstructionSet) -> Set<In
     opcode = program[address]
     after = address + set.lengths[opcode]
     if set.is_jump[opcode] and after <= program.size { pending.push(program[address + 1]) }
-    for way in listing.ways(opcode) {
-      (timing, some(effect)) = way.summary.cut_text(": ") else continue
-      if timing.cut_text(" steps, ").1 is some(bytes) and not effect.contains("halts") {
-        pending.push(address + reader.leading_number(bytes))
-      }
-
-      assignments = effect.cut_text("; where ").0
-      if assignments.contains("PC = ") and assignments.contains("] = ") { pending.push(after) }
+    for summary in reader.summaries_in(listing.explain(opcode)) {
+      if summary.stride() is some(bytes) { pending.push(address + bytes) }
+      if summary.new_pc() is not none and summary.stores() { pending.push(after) }
     }
   }
 
@@ -246,7 +241,8 @@ test "under any rows and names, just the reached jumps' targets get labels" {
   for size in [2, 3, 4, 5, 6, 8, rng.below(256), 255, 256] {
     program = random_program(edit rng, size)
     _ = round_trip(program, listing)
-    check_labels(disassemble(program, listing, set), size, reached_in(program, listing, set), set)
+    reached = explained_as_reached(program, listing, set)
+    check_labels(disassemble(program, listing, set), size, reached, set)
   }
 }
 
@@ -262,7 +258,7 @@ test "wherever a NOP is added, each reached jump lands on the same byte, and not
     }
 
     disassembly = disassemble(program, listing, set)
-    reached = reached_in(program, listing, set)
+    reached = explained_as_reached(program, listing, set)
     check_labels(disassembly, program.size, reached, set)
     lines = assembler.assemble(Source.parse(disassembly.text), set).layout.lines
     for at, after in lines {

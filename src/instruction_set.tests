@@ -35,18 +35,15 @@ test "an opcode can be eight bytes long" {
 
 // Follows the rule, with just the text that `explain` prints.
 fn explained_length(explanation: Str, is_jump: Bool) -> Int {
-  var most = 1, going_on = List<Int>()
-  for line in explanation.cut_text("\n\n").0.lines() {
-    (timing, some(effect)) = line.cut_text(": ") else continue
-    if timing.cut_text(" steps, ").1 is some(bytes) {
-      most = max(most, reader.leading_number(bytes))
-      if not effect.contains("halts") { going_on.push(reader.leading_number(bytes)) }
-    }
-
-    if effect.replace("no effect", "").replace("new ", "").contains("n") { most = max(most, 2) }
+  summaries = reader.summaries_in(explanation)
+  var most = 1
+  for summary in summaries {
+    if summary.bytes is some(bytes) { most = max(most, bytes) }
+    if summary.mentions_n() { most = max(most, 2) }
   }
 
-  max(going_on.min() else most, if is_jump { 2 } else { 1 })
+  fewest = summaries.filter_map(summary => summary.stride()).min()
+  max(fewest else most, if is_jump { 2 } else { 1 })
 }
 
 test "under any rows, an opcode is as long as its explanation says" {
@@ -131,16 +128,11 @@ test "a jump sets PC to plain n for some flags, whatever else it does" {
   expect jumps_of(rows) == [0, 1]
 }
 
-// Whether the text that `explain` prints has PC = n, or that but for one store. Places may share an
-// assignment.
+// Whether the text that `explain` prints has PC = n, or that but for one store.
 fn is_explained_as_jump(explanation: Str) -> Bool {
-  explanation.cut_text("\n\n").0.lines().any(line => {
-    (_, some(effect)) = line.cut_text(": ") else return false
-    effect.split_text("; ").any(assignment => {
-      is_chance = assignment.ends_with(" : n")
-        and (assignment.contains("(PC+1) ==") or assignment.contains("== (PC+1)"))
-      (is_chance or assignment.ends_with(" = n")) and assignment.split_text(" = ").has("PC")
-    })
+  reader.summaries_in(explanation).any(summary => {
+    pc = summary.new_pc() else return false
+    pc == "n" or (pc.ends_with(" : n") and (pc.contains("(PC+1) ==") or pc.contains("== (PC+1)")))
   })
 }
 

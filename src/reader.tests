@@ -105,49 +105,102 @@ fn assign(edit state: Model, place: Str, value: u8, scope: Scope) {
   }
 }
 
+// Places may share a formula, as in `A = X = n`.
+pub data Assignment { places: List<Text>, formula: Text }
+
+// The parts of a line such as `3 steps, 2 bytes: A = X = t1; halts; where t1 = n + A`.
+pub data Summary {
+  steps: Int,
+  bytes: Int?,
+  assignments: List<Assignment>,
+  halts: Bool,
+  definitions: List<Assignment>,
+}
+
+fn read_summary(line: Str) -> Summary {
+  (timing, some(rest)) = line.cut_text(": ") else panic("there's no effect in {line}")
+  (steps, bytes) = timing.cut_text(", ")
+  (effect, definitions) = rest.cut_text("; where ")
+  parts = if effect == "no effect" { List<Str>() } else { effect.split_text("; ") }
+  Summary {
+    steps: leading_number(steps),
+    bytes: bytes.map(text => leading_number(text)),
+    assignments: parts.filter(part => part != "halts").map(part => read_assignment(part)),
+    halts: parts.has("halts"),
+    definitions: (definitions.map(text => text.split_text(", ")) else []).map(
+      text => read_assignment(text)
+    ),
+  }
+}
+
+fn read_assignment(text: Str) -> Assignment {
+  sides = text.split_text(" = ").map(side => "{side}")
+  expect sides.size >= 2
+  Assignment { places: copy sides[..sides.size - 1], formula: sides[sides.size - 1] }
+}
+
+fn leading_number(text: Str) -> Int {
+  text.cut(' ').0.to_int() else panic("{text} doesn't begin with a number")
+}
+
+// Reads what `explain` prints, and gives a summary for each way that doesn't hang.
+pub fn summaries_in(explanation: Str) -> List<Summary> {
+  ways = ways_in(explanation.cut_text("\n\n").0)
+  ways.filter(way => not way.outcome.starts_with("repeats ")).map(way => read_summary(way.outcome))
+}
+
+// The bytes that it steps on by before it fetches again, unless it halts or sets PC.
+pub fn Summary.stride(self) -> Int? {
+  if @halts { none } else { @bytes }
+}
+
+// The formula that PC is set to, if it's set.
+pub fn Summary.new_pc(self) -> Text? {
+  @assignments.first_where(assignment => assignment.places.has("PC"))?.formula
+}
+
+pub fn Summary.stores(self) -> Bool {
+  @assignments.any(assignment => assignment.places.any(place => place.starts_with("[")))
+}
+
+pub fn Summary.mentions_n(self) -> Bool {
+  texts = (@assignments + @definitions).flat_map(each => each.places + [each.formula])
+  texts.any(text => text.replace("new ", "").contains("n"))
+}
+
 // Follows a line such as `3 steps, 2 bytes: A = X = n; Z = (new A == 0)`, which leaves W alone.
 pub fn follow_effect(line: Str, before: Machine) -> (Fate, Model) {
-  (timing, some(rest)) = line.cut_text(": ") else panic("there's no effect in {line}")
-  (assignments, definitions) = rest.cut_text("; where ")
-  var scope = scope_of(before), fate = Fate.fetches
-  for definition in definitions.map(text => text.split_text(", ")) else [] {
-    [name, formula] = definition.split_text(" = ") else panic("{definition} defines nothing")
+  summary = read_summary(line)
+  var scope = scope_of(before), state = Model { machine: before, steps: summary.steps }
+  for Assignment { places, formula } in summary.definitions {
+    [name] = places else panic("a definition has one name")
     scope.values[name] = evaluate(formula, scope)
   }
 
-  (steps, length) = timing.cut_text(", ")
-  var state = Model { machine: before, steps: leading_number(steps) }
-  if length is some(bytes) {
-    state.machine.registers.pc = before.registers.pc +% u8(leading_number(bytes))
+  if summary.bytes is some(bytes) {
+    state.machine.registers.pc = before.registers.pc +% u8(bytes)
   }
 
-  for assignment in assignments.split_text("; ") {
+  for Assignment { places, formula } in summary.assignments {
     scope.values["new_A"] = state.machine.registers.a
     scope.values["new_X"] = state.machine.registers.x
-    sides = assignment.split_text(" = ")
-    match sides {
-      ["no effect"] => expect assignments == "no effect"
-      ["halts"] => fate = :halts
-      ["Z", test] => state.machine.registers.flags.zero = truth_of(test, scope)
-      ["C", test] => state.machine.registers.flags.carry = truth_of(test, scope)
+    match places {
+      ["Z"] => state.machine.registers.flags.zero = truth_of(formula, scope)
+      ["C"] => state.machine.registers.flags.carry = truth_of(formula, scope)
       else => {
-        value = evaluate(sides[sides.size - 1], scope)
-        for place in sides[..sides.size - 1] { assign(edit state, place, value, scope) }
+        value = evaluate(formula, scope)
+        for place in places { assign(edit state, place, value, scope) }
       }
     }
   }
 
-  (fate, state)
+  (if summary.halts { Fate.halts } else { Fate.fetches }, state)
 }
 
 fn truth_of(text: Str, scope: Scope) -> Bool {
   value = evaluate(text, scope)
   expect value <= 1
   value == 1
-}
-
-pub fn leading_number(text: Str) -> Int {
-  text.cut(' ').0.to_int() else panic("{text} doesn't begin with a number")
 }
 
 // Whether a condition such as `Z=1 and C=0 or Z=0` is met.
@@ -158,25 +211,28 @@ pub fn is_met(condition: Str, flags: Flags) -> Bool {
   })
 }
 
-// One way that an opcode can go, without its condition.
-pub data Way { outcome: Text, steps: List<Text> = [] }
+// One way that an opcode can go. It has no condition if it's the only one.
+pub data Way { condition: Text? = none, outcome: Text, steps: List<Text> = [] }
 
-// Picks the part of an entry that applies to these flags. There has to be exactly one.
-pub fn way_for(entry: Str, flags: Flags) -> Way {
-  var ways = List<Way>(), applies = false
+fn ways_in(entry: Str) -> List<Way> {
+  var ways = List<Way>()
   for line in entry.lines()[1..] {
     if line.strip_prefix("      ") is some(step) {
-      if applies { ways[ways.size - 1].steps.push(step) }
+      ways[ways.size - 1].steps.push(step)
     } else if line.strip_prefix("    if ") is some(rest) {
       (condition, some(outcome)) = rest.cut_text(", ") else panic("{line} has no outcome")
-      applies = is_met(condition, flags)
-      if applies { ways.push(Way { outcome }) }
+      ways.push(Way { condition, outcome })
     } else {
-      applies = true
       ways.push(Way { outcome: line.trim() })
     }
   }
 
+  ways
+}
+
+// Picks the part of an entry that applies to these flags. There has to be exactly one.
+pub fn way_for(entry: Str, flags: Flags) -> Way {
+  ways = ways_in(entry).filter(way => way.condition.map(text => is_met(text, flags)) else true)
   expect ways.size == 1
   ways[0]
 }
