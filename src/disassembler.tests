@@ -179,7 +179,7 @@ fn explained_as_reached(program: Program, listing: Listing, set: InstructionSet)
     after = address + set.lengths[opcode]
     if set.is_jump[opcode] and after <= program.size { pending.push(program[address + 1]) }
     for summary in reader.summaries_in(listing.explain(opcode)) {
-      if summary.stride() is some(bytes) { pending.push(address + bytes) }
+      if summary.bytes_to_next_fetch() is some(bytes) { pending.push(address + bytes) }
       if summary.new_pc() is not none and summary.stores() { pending.push(after) }
     }
   }

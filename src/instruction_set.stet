@@ -40,7 +40,7 @@ fn length_of(formulas: Formulas, behavior: Behavior, is_jump: Bool) -> Length {
 fn strides_of(formulas: Formulas, behavior: Behavior) -> List<Int> {
   behavior.cases.filter_map(case => {
     effect = try case.effect
-    if effect.halts { none } else { notation.length(formulas, effect) }
+    if effect.halts { none } else { notation.stride(formulas, effect) }
   })
 }
 
@@ -50,7 +50,7 @@ fn length_without_strides(formulas: Formulas, behavior: Behavior) -> Length {
   var length: Length = 1
   for case in behavior.cases {
     effect = case.effect else continue
-    if notation.length(formulas, effect) is some(bytes) { length = max(length, bytes) }
+    if notation.stride(formulas, effect) is some(bytes) { length = max(length, bytes) }
     if notation.mentions_n(formulas, effect) { length = max(length, 2) }
   }
 
@@ -78,6 +78,6 @@ fn jumps_to_n(edit formulas: Formulas, effect: Effect) -> Bool {
 fn can_call(formulas: Formulas, behavior: Behavior) -> Bool {
   behavior.cases.any(case => {
     effect = case.effect else return false
-    notation.length(formulas, effect) is none and not effect.stores.is_empty()
+    notation.sets_pc(formulas, effect) and not effect.stores.is_empty()
   })
 }

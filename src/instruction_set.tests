@@ -42,7 +42,7 @@ fn explained_length(explanation: Str, is_jump: Bool) -> Int {
     if summary.mentions_n() { most = max(most, 2) }
   }
 
-  fewest = summaries.filter_map(summary => summary.stride()).min()
+  fewest = summaries.filter_map(summary => summary.bytes_to_next_fetch()).min()
   max(fewest else most, if is_jump { 2 } else { 1 })
 }
 

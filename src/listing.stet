@@ -171,10 +171,10 @@ fn Listing.name(self, opcode: u8) -> Str {
 // The timing and the effect. The count of steps includes the fetch.
 fn Listing.outcome(self, case: Case) -> Text {
   effect = case.effect else return "repeats {trace.repeated_steps(case.schedule)} for ever"
-  length = notation.length(@catalog.formulas, effect)
+  stride = notation.stride(@catalog.formulas, effect)
       .map(bytes => ", {bytes.with_noun("byte", "bytes")}")
     else ""
-  "{1 + case.schedule.pulses.size} steps{length}: {notation.describe(@catalog.formulas, effect)}"
+  "{1 + case.schedule.pulses.size} steps{stride}: {notation.describe(@catalog.formulas, effect)}"
 }
 
 fn compare_timing(behavior: Behavior, original: Behavior) -> Text {

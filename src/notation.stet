@@ -8,15 +8,21 @@ import ./hex
 // this gets a name, and is written just once.
 const longest_inline = 48
 
-// How many bytes the instruction moves PC on by, or none if it jumps.
-pub fn length(formulas: Formulas, effect: Effect) -> Int? {
+// How many bytes the effect steps PC on by, or none if it sets PC. An opcode's length is worked out
+// from its strides, and may differ from them.
+pub fn stride(formulas: Formulas, effect: Effect) -> Int? {
   (base, by) = formulas.split_offset(effect.pc)
   if base == start(:pc) and 1 <= by <= 8 { Int(by) } else { none }
 }
 
+// Whether it's written with an assignment to PC, in place of a count of bytes.
+pub fn sets_pc(formulas: Formulas, effect: Effect) -> Bool { stride(formulas, effect) is none }
+
 const separators = ascii_set_where(byte => not byte.is_letter())
 
-// Whether the effect, as it's written, has the word n.
+// Whether the effect, as it's written, has the word n. The rule for lengths goes by what `explain`
+// shows, so this asks the text. A walk over the formulas would have to repeat the choice of which
+// parts are written, and could come to disagree with it.
 pub fn mentions_n(formulas: Formulas, effect: Effect) -> Bool {
   describe(formulas, effect).split_in(separators).has("n")
 }
@@ -31,7 +37,7 @@ pub fn describe(formulas: Formulas, effect: Effect) -> Text {
   if effect.a != start(:a) { changes.push(("A", effect.a)) }
   if effect.x != start(:x) { changes.push(("X", effect.x)) }
   if effect.s != start(:s) { changes.push(("S", effect.s)) }
-  if length(formulas, effect) is none { changes.push(("PC", effect.pc)) }
+  if sets_pc(formulas, effect) { changes.push(("PC", effect.pc)) }
   for store in effect.stores {
     changes.push(("[{writer.text(formulas, store.address)}]", store.value))
   }

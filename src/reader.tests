@@ -149,8 +149,8 @@ pub fn summaries_in(explanation: Str) -> List<Summary> {
   ways.filter(way => not way.outcome.starts_with("repeats ")).map(way => read_summary(way.outcome))
 }
 
-// The bytes that it steps on by before it fetches again, unless it halts or sets PC.
-pub fn Summary.stride(self) -> Int? {
+// This is none if it halts or sets PC.
+pub fn Summary.bytes_to_next_fetch(self) -> Int? {
   if @halts { none } else { @bytes }
 }
 
