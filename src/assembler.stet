@@ -41,7 +41,7 @@ spec fn Placed.gives_its_statement(self, set: InstructionSet) -> Bool {
 
 spec fn Placed.is_whole(self, opcode: u8, set: InstructionSet) -> Bool {
   @opcode == opcode
-    and @values.size == set.lengths[opcode]
+    and @values.size == set.facts[opcode].length
     and @values[0] == Value { offset: opcode }
 }
 
@@ -71,7 +71,7 @@ pub fn assemble(source: Source, set: InstructionSet) -> Assembly {
     every at, line in source.lines {
       if line.statement is some(statement) and statement is not :bytes(_) {
         size_of(result.layout.lines[..at + 1]) - size_of(result.layout.lines[..at])
-          == set.lengths[result.program[size_of(result.layout.lines[..at])]]
+          == set.facts[result.program[size_of(result.layout.lines[..at])]].length
       }
     }
   }
@@ -141,7 +141,7 @@ pub fn place(
     :named(words) => choose(words, names, labels, set)
   }
 
-  (length, given) = (set.lengths[opcode], 1 + operands.size)
+  (length, given) = (set.facts[opcode].length, 1 + operands.size)
   if given != length { fail Problem.wrong_length(opcode, length, given) }
   Placed { line, address, opcode, values: [Value { offset: opcode }] + operands }
 }

@@ -158,8 +158,8 @@ test "a random program with a label on each line has the bytes that it was writt
     value = "at{target} +{hex.byte(offset).lower_ascii()}"
     expected.push(opcode)
     var statement = "?{hex.byte(opcode)}"
-    if set.lengths[opcode] == 2 {
-      expected.push(u8(opcodes[..target].sum(earlier => set.lengths[earlier]) + offset))
+    if set.facts[opcode].length == 2 {
+      expected.push(u8(opcodes[..target].sum(earlier => set.facts[earlier].length) + offset))
       statement.add(" {value}")
     }
 

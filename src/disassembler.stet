@@ -113,6 +113,6 @@ fn is_jumped_to(label: Str, layout: Layout, program: Program, set: InstructionSe
   layout.lines.any(placed => {
     placed.values is [_, second, ..]
       and second.label == label
-      and set.is_jump[program[placed.address]]
+      and set.facts[program[placed.address]].is_jump
   })
 }

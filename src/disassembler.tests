@@ -176,8 +176,8 @@ fn explained_as_reached(program: Program, listing: Listing, set: InstructionSet)
     if address >= program.size or reached.has(address) { continue }
     reached.add(address)
     opcode = program[address]
-    after = address + set.lengths[opcode]
-    if set.is_jump[opcode] and after <= program.size { pending.push(program[address + 1]) }
+    after = address + set.facts[opcode].length
+    if set.facts[opcode].is_jump and after <= program.size { pending.push(program[address + 1]) }
     for summary in reader.summaries_in(listing.explain(opcode)) {
       if summary.bytes_to_next_fetch() is some(bytes) { pending.push(address + bytes) }
       if summary.new_pc() is not none and summary.stores() { pending.push(after) }
@@ -201,7 +201,7 @@ fn check_labels(disassembly: Disassembly, size: Int, reached: Set<Int>, set: Ins
 
     if statement.is_blank() { continue }
     bytes = hex.parse_line(comment.split_text("  ")[1]) else panic("the comment has the bytes")
-    is_whole_jump = set.is_jump[bytes[0]] and bytes.size == set.lengths[bytes[0]]
+    is_whole_jump = set.facts[bytes[0]].is_jump and bytes.size == set.facts[bytes[0]].length
     if is_whole_jump and not reached.has(address) {
       expect statement.contains(hex.byte(bytes[1]))
       if bytes[1] <= size { lost.push(u8(address)) }
@@ -249,7 +249,7 @@ test "under any rows and names, just the reached jumps' targets get labels" {
 test "wherever a NOP is added, each reached jump lands on the same byte, and nothing else changes" {
   listing = thrift8_listing()
   set = InstructionSet.new(listing)
-  jumps = List.filled_by(256, i => u8(i)).filter(opcode => set.is_jump[opcode])
+  jumps = List.filled_by(256, i => u8(i)).filter(opcode => set.facts[opcode].is_jump)
   var rng = random.new(7)
   for _ in 0..100 {
     var program = random_program(edit rng, 1 + rng.below(30))
@@ -267,7 +267,9 @@ test "wherever a NOP is added, each reached jump lands on the same byte, and not
       var patched = lines.map(placed => placed.line.text), expected = copy program
       patched.insert(at, "NOP")
       for placed in lines {
-        if placed.opcode is some(opcode) and set.is_jump[opcode] and reached.has(placed.address) {
+        if placed.opcode is some(opcode)
+            and set.facts[opcode].is_jump
+            and reached.has(placed.address) {
           if after.address <= program[placed.address + 1] <= program.size {
             expected[placed.address + 1] += 1
           }

@@ -10,30 +10,30 @@ import ./tokens
 // In bytes, with the opcode.
 pub type Length = Int where it >= 1
 
-// Each list but the names has an item for each opcode.
-pub data InstructionSet {
-  lengths: List<Length>,
-  strides: List<List<Int>>,  // How far on the next fetch may be, where it doesn't set PC.
-  is_jump: List<Bool>,       // A jump's second byte is its target.
-  is_call: List<Bool>,       // A call may be returned to, whether or not it's a jump.
-  names: List<Name>,
-} where lengths.size == 256 and strides.size == 256 and is_jump.size == 256 and is_call.size == 256
-
-pub fn InstructionSet.new(listing: Listing) -> InstructionSet {
-  behaviors = listing.catalog.behaviors
-  var formulas = copy listing.catalog.formulas
-  strides = behaviors.map(behavior => strides_of(formulas, behavior))
-  is_jump = behaviors.map(behavior => can_jump(edit formulas, behavior))
-  is_call = behaviors.map(behavior => can_call(formulas, behavior))
-  lengths = List.filled_by(256, opcode => length_of(formulas, behaviors[opcode], is_jump[opcode]))
-  names = listing.decoder.names.map((opcode, name) => Name { opcode, tokens: tokens.split(name) })
-  InstructionSet { lengths, strides, is_jump, is_call, names }
+pub data OpcodeFacts {
+  length: Length,
+  strides: List<Int>,  // How far on the next fetch may be, where it doesn't set PC.
+  is_jump: Bool,       // A jump's second byte is its target.
+  is_call: Bool,       // A call may be returned to, whether or not it's a jump.
 }
 
-// Any bytes beyond its shortest stride are the next instruction's, which it sometimes skips.
-fn length_of(formulas: Formulas, behavior: Behavior, is_jump: Bool) -> Length {
-  length = strides_of(formulas, behavior).min() else length_without_strides(formulas, behavior)
-  max(length, if is_jump { 2 } else { 1 })
+pub data InstructionSet { facts: List<OpcodeFacts>, names: List<Name> } where facts.size == 256
+
+pub fn InstructionSet.new(listing: Listing) -> InstructionSet {
+  var formulas = copy listing.catalog.formulas
+  facts = listing.catalog.behaviors.map(behavior => facts_of(edit formulas, behavior))
+  names = listing.decoder.names.map((opcode, name) => Name { opcode, tokens: tokens.split(name) })
+  InstructionSet { facts, names }
+}
+
+fn facts_of(edit formulas: Formulas, behavior: Behavior) -> OpcodeFacts {
+  strides = strides_of(formulas, behavior)
+  is_jump = can_jump(edit formulas, behavior)
+
+  // Any bytes beyond its shortest stride are the next instruction's, which it sometimes skips.
+  own_bytes = strides.min() else length_without_strides(formulas, behavior)
+  length = max(own_bytes, if is_jump { 2 } else { 1 })
+  OpcodeFacts { length, strides, is_jump, is_call: can_call(formulas, behavior) }
 }
 
 // The bytes that `explain` gives it, for the flags under which it doesn't halt.

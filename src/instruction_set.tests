@@ -6,7 +6,7 @@ import ./reader
 import ./rows { Flags, Row }
 import ./thrift8
 
-fn lengths_of(text: Str) -> List<Length> { set_of(text).lengths }
+fn lengths_of(text: Str) -> List<Length> { set_of(text).facts.map(facts => facts.length) }
 
 test "lengths on the Thrift-8" {
   lengths = lengths_of(thrift8.text())
@@ -49,11 +49,9 @@ fn explained_length(explanation: Str, is_jump: Bool) -> Int {
 test "under any rows, an opcode is as long as its explanation says" {
   var rng = random.new(each(0..20))
   listing = listing_of(random_rows_text(edit rng))
-  set = InstructionSet.new(listing)
-  for opcode, length in set.lengths {
+  for opcode, OpcodeFacts { length, is_jump, .. } in InstructionSet.new(listing).facts {
     explanation = listing.explain(u8(opcode))
-    expect (explanation, length)
-      == (explanation, explained_length(explanation, set.is_jump[opcode]))
+    expect (explanation, length) == (explanation, explained_length(explanation, is_jump))
   }
 }
 
@@ -81,7 +79,7 @@ test "an opcode that can't jump ends at the nearest byte that a run may fetch ne
   ])
   var machine = model.random_machine(edit rng)
   machine.registers.pc = 0
-  for opcode, length in InstructionSet.new(listing).lengths {
+  for opcode, OpcodeFacts { length, .. } in InstructionSet.new(listing).facts {
     var fetched = List<Int>()
     for flags in 0..4 {
       machine.registers.flags = Flags { zero: flags >= 2, carry: flags % 2 == 1 }
@@ -95,7 +93,7 @@ test "an opcode that can't jump ends at the nearest byte that a run may fetch ne
 
 fn jumps_of(text: Str) -> List<Int> {
   set = set_of(text)
-  List.filled_by(256, opcode => opcode).filter(opcode => set.is_jump[opcode])
+  List.filled_by(256, opcode => opcode).filter(opcode => set.facts[opcode].is_jump)
 }
 
 test "jumps on the Thrift-8" {
@@ -139,7 +137,7 @@ fn is_explained_as_jump(explanation: Str) -> Bool {
 test "under any rows, an opcode is a jump just if its explanation says so" {
   var rng = random.new(each(0..20))
   listing = listing_of(jump_rows + random_rows_text(edit rng, rng.below(60)))
-  for opcode, is_jump in InstructionSet.new(listing).is_jump {
+  for opcode, OpcodeFacts { is_jump, .. } in InstructionSet.new(listing).facts {
     explanation = listing.explain(u8(opcode))
     expect (explanation, is_jump) == (explanation, is_explained_as_jump(explanation))
   }
@@ -192,7 +190,7 @@ test "whatever an opcode stores first, it's a jump just if it goes to n where no
 
   listing = listing_of(lines.join("\n"))
   machines = List.filled_by(60, _ => machine_with_n_at_41(edit rng))
-  for opcode, is_jump in InstructionSet.new(listing).is_jump {
+  for opcode, OpcodeFacts { is_jump, .. } in InstructionSet.new(listing).facts {
     explanation = listing.explain(u8(opcode))
     expect (explanation, is_jump)
       == (explanation, goes_to_n(listing.decoder.rows, u8(opcode), machines))

@@ -14,7 +14,7 @@ pub fn choose(words: [Text], names: [Name], labels: Set<Text>, set: InstructionS
     fail Problem.two_opcodes(first.opcode, other.opcode)
   }
 
-  length = set.lengths[first.opcode]
+  length = set.facts[first.opcode].length
   whole = found.filter(fit => fit.size == length)
   chosen = whole.first() else fail Problem.wrong_length(first.opcode, length, first.size)
   if whole.any(other => other != chosen) { fail Problem.two_readings(chosen.opcode) }
@@ -41,7 +41,7 @@ data Partial { used: Int, operands: List<Value> }
 // is too long for any opcode, and leaving out its operands makes those ways all the same.
 fn fits(words: [Text], name: Name, set: InstructionSet, is_defined: fn(Str) -> Bool) -> List<Fit> {
   size = 1 + name.tokens.count(token => token == "n")
-  is_whole = size == set.lengths[name.opcode]
+  is_whole = size == set.facts[name.opcode].length
   var partials = Set.of([Partial { used: 0, operands: [] }])
   for token in name.tokens {
     var next = Set<Partial>()

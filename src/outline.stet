@@ -22,7 +22,7 @@ spec fn Piece.end(self) -> Int { @address + @bytes.size }
 // It has the program's bytes from its address on, and only the program's end cuts it short.
 spec fn Piece.is_from(self, program: [u8], set: InstructionSet) -> Bool {
   @address < program.size
-    and @end() == min(@address + set.lengths[program[@address]], program.size)
+    and @end() == min(@address + set.facts[program[@address]].length, program.size)
     and @bytes == program[@address..@end()]
 }
 
@@ -39,8 +39,8 @@ spec fn are_from(pieces: [Piece], program: [u8], set: InstructionSet) -> Bool {
 
 spec fn Piece.can_take_label(self, end: Int, set: InstructionSet) -> Bool {
   @bytes.size >= 2
-    and set.is_jump[@bytes[0]]
-    and @bytes.size == set.lengths[@bytes[0]]
+    and set.facts[@bytes[0]].is_jump
+    and @bytes.size == set.facts[@bytes[0]].length
     and @bytes[1] <= end
 }
 
@@ -103,7 +103,7 @@ fn divide(program: Program, set: InstructionSet) -> List<Piece> {
 
   var pieces = List<Piece>(), address = 0
   while address < program.size {
-    bytes = program[address..].first_items(set.lengths[program[address]])
+    bytes = program[address..].first_items(set.facts[program[address]].length)
     pieces.push(Piece { address: u8(address), bytes })
     address += bytes.size
   }
@@ -112,11 +112,11 @@ fn divide(program: Program, set: InstructionSet) -> List<Piece> {
 }
 
 pub fn Piece.is_cut_short(self, set: InstructionSet) -> Bool {
-  @bytes.size < set.lengths[@bytes[0]]
+  @bytes.size < set.facts[@bytes[0]].length
 }
 
 fn Piece.target(self, pieces: [Piece], end: Int, set: InstructionSet) -> Target? {
-  if set.is_jump[@bytes[0]] and not @is_cut_short(set) {
+  if set.facts[@bytes[0]].is_jump and not @is_cut_short(set) {
     locate(@bytes[1], pieces, end)
   } else {
     none

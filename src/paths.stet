@@ -6,11 +6,11 @@ import ./instruction_set { InstructionSet }
 // A path goes from one address to the other in one step. It stops at the program's end.
 spec fn leads_to(from: Int, to: Int, program: [u8], set: InstructionSet) -> Bool {
   if not (0 <= from < program.size and 0 <= to < program.size) { return false }
-  opcode = program[from]
-  after = from + set.lengths[opcode]
-  (any stride in set.strides[opcode] { to == from + stride })
-    or (set.is_jump[opcode] and after <= program.size and program.get(from + 1) == to)
-    or (set.is_call[opcode] and to == after)
+  facts = set.facts[program[from]]
+  after = from + facts.length
+  (any stride in facts.strides { to == from + stride })
+    or (facts.is_jump and after <= program.size and program.get(from + 1) == to)
+    or (facts.is_call and to == after)
 }
 
 spec fn is_reached_within(steps: Int, address: Int, program: [u8], set: InstructionSet) -> Bool {
@@ -62,11 +62,11 @@ fn next_addresses(from: Int, program: Program, set: InstructionSet) -> List<Int>
   require 0 <= from < program.size
   claim every to: Int { result.has(to) == leads_to(from, to, program, set) }
 
-  opcode = program[from]
-  after = from + set.lengths[opcode]
-  var next = set.strides[opcode].map(stride => from + stride)
-  if set.is_jump[opcode] and after <= program.size { next.push(program[from + 1]) }
-  if set.is_call[opcode] { next.push(after) }
+  facts = set.facts[program[from]]
+  after = from + facts.length
+  var next = facts.strides.map(stride => from + stride)
+  if facts.is_jump and after <= program.size { next.push(program[from + 1]) }
+  if facts.is_call { next.push(after) }
   next.filter(to => 0 <= to < program.size)
 }
 
