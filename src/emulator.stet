@@ -54,6 +54,8 @@ pub data Emulator {
 
 pub type Program = List<u8> where it.size <= memory_size
 
+pub const too_long_message = "the program has more than the 256 bytes that memory holds"
+
 // Loads the program at address 0. Everything else starts as zero.
 pub fn Emulator.new(program: Program) -> Emulator {
   proved require not program.is_empty()  // Blank memory would halt, and pass for a good run.

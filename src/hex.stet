@@ -1,6 +1,6 @@
 // Bytes, written as two hex digits each.
 
-pub fn parse_byte(word: Str) -> u8? {
+pub fn parse_byte(word: [u8]) -> u8? {
   if word.size != 2 { return none }
   u8(try word.parse_digits(16))
 }
@@ -10,7 +10,7 @@ pub fn byte(value: u8) -> Text { value.hex(2).upper_ascii() }
 pub fn spaced(values: [u8]) -> Text { values.map(value => byte(value)).join(" ") }
 
 // Reads bytes that are separated by spaces. A # begins a comment.
-pub fn parse_line(line: Str) -> List<u8>? {
+pub fn parse_line(line: [u8]) -> List<u8>? {
   var bytes = List<u8>()
   for word in line.cut('#').0.words() { bytes.push(try parse_byte(word)) }
   bytes

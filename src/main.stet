@@ -3,14 +3,13 @@ import cli
 import io
 import system
 import ./assembler { Assembly }
-import ./datapath { memory_size }
 import ./decoder { Decoder }
 import ./disassembler { disassemble }
 import ./emulator { Emulator, Program, Rom }
 import ./hex
 import ./instruction_set { InstructionSet }
-import ./line_endings { LineReader }
 import ./listing { Class, Listing }
+import ./loader
 import ./source { Fault, Source }
 import ./thrift8
 import ./trace
@@ -79,39 +78,24 @@ fn read_decoder(file: cli.File?) -> Decoder {
   }
 }
 
-// The input may be endless, so this stops as soon as it has more than the memory holds.
 fn read_program(file: cli.FileOrDash, is_binary: Bool) -> Program {
-  bytes = {
+  {
     input = io.reader_or_stdin(file.path())
-    if is_binary { read_binary(input) } else { read_hex(LineReader.new(input)) }
-  } catch io.Error(e) {
-    fail bad_input("{e}")
+    if is_binary { loader.read_binary(input) } else { loader.read_hex(input) }
+  } catch e {
+    match e {
+      io.Error(reason) => fail bad_input("{reason}")
+      loader.Problem(problem) => fail bad_input(problem.message())
+    }
   }
-
-  Program.of(bytes) else fail bad_input("the program has more than the 256 bytes that memory holds")
-}
-
-fn read_binary(take input: io.Reader) -> List<u8> {
-  _ = input.fill(memory_size + 1)
-  copy input.buffered()
-}
-
-fn read_hex(take input: LineReader) -> List<u8> {
-  var bytes = List<u8>(), line_number = 0
-  while bytes.size <= memory_size and input.read_line() is some(line) {
-    line_number += 1
-    more = hex.parse_line(line.utf8_lossy()) else fail bad_input(
-      "line {line_number} of the program: expected bytes of two hex digits each"
-    )
-    bytes.extend(more)
-  }
-
-  bytes
 }
 
 // The warnings are printed only if there's no fault.
 fn assemble_file(file: cli.FileOrDash, listing: Listing) -> Assembly {
-  assembly = assembler.assemble(read_source(file), InstructionSet.new(listing)) catch e {
+  assembly = {
+    input = io.reader_or_stdin(file.path())
+    assembler.assemble(Source.read(input), InstructionSet.new(listing))
+  } catch e {
     match e {
       io.Error(reason) => fail bad_input("{reason}")
       Fault(fault) =>
@@ -126,13 +110,6 @@ fn assemble_file(file: cli.FileOrDash, listing: Listing) -> Assembly {
   }
 
   assembly
-}
-
-// This input may be endless too.
-fn read_source(file: cli.FileOrDash) -> Source {
-  var input = LineReader.new(io.reader_or_stdin(file.path())), so_far = Source.new()
-  while not so_far.is_too_long() and input.read_line() is some(line) { so_far.add_line(line) }
-  so_far
 }
 
 fn write_disassembly(program: Program, listing: Listing) {

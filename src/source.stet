@@ -1,7 +1,9 @@
 // Reads a program's source into labels and statements.
+import io
 import ./datapath { memory_size }
+import ./emulator { too_long_message }
 import ./hex
-import ./line_endings
+import ./line_endings { LineReader }
 import ./tokens
 
 // A label's address plus the offset, or with no label, just the offset.
@@ -64,11 +66,11 @@ pub fn Problem.message(self) -> Text {
     :wrong_length(opcode, length, given) => {
       "opcode {hex.byte(opcode)} is {length.with_noun("byte", "bytes")} long, but the instruction gives {given}"
     }
-    :too_long => "the program has more than the 256 bytes that memory holds"
+    :too_long => too_long_message
   }
 }
 
-pub fn Source.new() -> Source { Source {} }
+fn Source.new() -> Source { Source {} }
 
 pub fn Source.parse(text: Str) -> Source {
   var source = Source.new()
@@ -76,7 +78,14 @@ pub fn Source.parse(text: Str) -> Source {
   source
 }
 
-pub fn Source.add_line(edit self, raw: [u8]) {
+// The input may be endless, so this stops as soon as it's too long.
+pub fn Source.read(take input: io.Reader) -> Source {
+  var lines = LineReader.new(input), source = Source.new()
+  while not source.is_too_long() and lines.read_line() is some(line) { source.add_line(line) }
+  source
+}
+
+fn Source.add_line(edit self, raw: [u8]) {
   @line_count += 1
   code = tokens.with_spaces(raw.utf8_lossy()).join("")
   if not raw.starts_with(code) { fail Fault { line_number: @line_count, problem: :not_utf8 } }
