@@ -87,13 +87,18 @@ pub fn Source.read(take input: io.Reader) -> Source {
 
 fn Source.add_line(edit self, raw: [u8]) {
   @line_count += 1
-  code = tokens.with_spaces(raw.utf8_lossy()).join("")
+  decoded = raw.utf8_lossy()
+  spaced = tokens.with_spaces(decoded)
+  code = spaced.join("")
+
+  // Only a comment may have bytes that aren't UTF-8. Decoding replaces such bytes, so the code
+  // before the comment differs from the raw line just if it had some.
   if not raw.starts_with(code) { fail Fault { line_number: @line_count, problem: :not_utf8 } }
   if code.trim().is_empty() { return }
 
-  (label, words) = split_label(tokens.split(code))
+  (label, words) = split_label(tokens.without_spaces(spaced))
   if label is some(defined) { @labels.add(defined) }
-  name = parse_name(code)
+  name = parse_name(words)
   statement = if name is none { parse_statement(words) } else { none }
   if statement is not none and statement != :bytes([]) { @lines_with_bytes += 1 }
   if name is some(added) { @names.push(added) }
@@ -117,12 +122,18 @@ pub fn is_label(word: Str) -> Bool {
     and hex.parse_byte(word) is none
 }
 
-// As in a decoder, a # ends the name even between quotes.
-fn parse_name(code: Str) -> Name? {
-  (_, words) = split_label(tokens.split(code.cut('#').0))
+fn parse_name(words: [Text]) -> Name? {
   ["name", digits, _, ..] = words else return none
-  if not words.all(word => word.bytes.all(byte => byte is ' '..='~')) { return none }
-  Name { opcode: try hex.parse_byte(digits), tokens: copy words[2..] }
+  name = before_quoted_comment(words[2..])
+  if not name.all(word => word.bytes.all(byte => byte is ' '..='~')) { return none }
+  Name { opcode: try hex.parse_byte(digits), tokens: name }
+}
+
+// As in a decoder, a # ends a name even between quotes. What's left of that quotation isn't closed,
+// so it may be several tokens.
+fn before_quoted_comment(words: [Text]) -> List<Text> {
+  at = words.find_where(word => word.has('#')) else return copy words
+  copy words[..at] + tokens.split(words[at].cut('#').0)
 }
 
 // No name can get in the way of `?` or `data`, which is why any program can be disassembled.

@@ -51,6 +51,11 @@ test "anything else can only be a name" {
   expect statement_in(line) == :named(tokens.split(line))
 }
 
+test "a quoted # ends a name, and leaves the quotation open" {
+  expect Source.parse(`x: name 0D SAY "a" "b c#é" d`).names
+    == [Name { opcode: 0x0d, tokens: ["SAY", `"a"`, `"`, "b", "c"] }]
+}
+
 test "only a comment may be in another encoding" {
   var source = Source.new()
   source.add_line(concat(["?00 # caf", [u8(0xe9)]]))

@@ -2,8 +2,10 @@
 
 const word_bytes = ascii_set_where(byte => byte.is_letter() or byte.is_digit() or byte == '_')
 
-pub fn split(line: Str) -> List<Text> {
-  with_spaces(line).filter(token => not token[0].is_space()).map(token => "{token}")
+pub fn split(line: Str) -> List<Text> { without_spaces(with_spaces(line)) }
+
+pub fn without_spaces(tokens: [Str]) -> List<Text> {
+  tokens.filter(token => not token[0].is_space()).map(token => "{token}")
 }
 
 // Each space is a token here, so joining these gives the line without its comment.
