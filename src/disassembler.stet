@@ -1,4 +1,5 @@
-// Turns bytes into source, going straight through them without telling code from data.
+// Turns bytes into source. It writes all of them as instructions, even those that are data, but
+// gives labels only to the jumps that a path from 00 reaches.
 import ./assembler { Layout }
 import ./emulator { Program }
 import ./hex
@@ -19,9 +20,9 @@ pub fn disassemble(program: Program, listing: Listing, set: InstructionSet) -> D
   plan = Outline.new(program, set)
   labels = Set.of(plan.labels.map(address => label_name(address)))
   var text = ""
-  for at, piece in plan.pieces {
+  for piece in plan.pieces {
     if plan.labels.has(piece.address) { text.add("{label_name(piece.address)}:\n") }
-    text.add(describe(piece, plan.targets[at], labels, listing, set))
+    text.add(describe(piece, labels, listing, set))
   }
 
   if u8.of(program.size) is some(end) and plan.labels.has(end) { text.add("{label_name(end)}:\n") }
@@ -30,25 +31,19 @@ pub fn disassemble(program: Program, listing: Listing, set: InstructionSet) -> D
     panic("a disassembly gives back its bytes, and has just its jumps' labels")
   }
 
-  Disassembly { text, unreached_jumps: plan.unreached_jumps }
+  Disassembly { text, unreached_jumps: plan.unreached_jumps() }
 }
 
 fn label_name(address: u8) -> Text { "at_{address.hex(2)}" }
 
 // The lines for one instruction, in a disassembly that defines these labels.
-fn describe(
-  piece: Piece,
-  target: Target?,
-  labels: Set<Text>,
-  listing: Listing,
-  set: InstructionSet,
-) -> Text {
+fn describe(piece: Piece, labels: Set<Text>, listing: Listing, set: InstructionSet) -> Text {
   opcode = piece.bytes[0]
   place = "{hex.byte(piece.address)}  {hex.spaced(piece.bytes)}"
   if piece.is_cut_short(set) { return line("data {hex.spaced(piece.bytes)}", place) }
 
   var values = piece.bytes.map(byte => Value { offset: byte })
-  if target is some(Target { label, offset }) {
+  if piece.labeling is :labeled(Target { label, offset }) {
     values[1] = Value { label: label_name(label), offset }
   }
 

@@ -3,19 +3,18 @@ import ./emulator { Program }
 import ./instruction_set { InstructionSet }
 import ./paths
 
-// An instruction, which may be cut short.
-pub data Piece { address: u8, bytes: List<u8> }
-
 // Where a jump goes, as a label's address and how far past it.
 pub data Target { label: u8, offset: u8 = 0 }
 
-// Each piece has an item in `targets`, which is none unless it's to be written with a label.
-pub data Outline {
-  pieces: List<Piece>,
-  targets: List<Target?>,
-  labels: Set<u8>,
-  unreached_jumps: List<u8>,
-}
+pub type Labeling =
+  | no_target  // It isn't a whole jump, or it goes beyond the program's end.
+  | unreached  // It has a target, but no path reaches it, so it stays in hex.
+  | labeled(Target)
+
+// An instruction, which may be cut short.
+pub data Piece { address: u8, bytes: List<u8>, labeling: Labeling = :no_target }
+
+pub data Outline { pieces: List<Piece>, labels: Set<u8> }
 
 spec fn Piece.end(self) -> Int { @address + @bytes.size }
 
@@ -53,14 +52,13 @@ spec fn Target.is_anchored(self, pieces: [Piece], end: Int) -> Bool {
 pub fn Outline.new(program: Program, set: InstructionSet) -> Outline {
   claim are_from(result.pieces, program, set) and end_of(result.pieces) == program.size
 
-  // Just the whole jumps that are reached, and go no further than the end, get a target. It's their
-  // second byte.
-  claim result.targets.size == result.pieces.size
-  claim every at, piece in result.pieces {
-    (result.targets[at] is not none)
+  // Just the whole jumps that are reached, and go no further than the end, are labeled. The target
+  // is their second byte.
+  claim every piece in result.pieces {
+    (piece.labeling is :labeled(_))
         == (piece.can_take_label(program.size, set)
           and paths.is_reached(piece.address, program, set))
-      and if result.targets[at] is some(target) {
+      and if piece.labeling is :labeled(target) {
         target.label + target.offset == piece.bytes[1]
           and target.is_anchored(result.pieces, program.size)
       }
@@ -68,34 +66,40 @@ pub fn Outline.new(program: Program, set: InstructionSet) -> Outline {
 
   // An address gets a label exactly when a jump uses it.
   claim every label: u8 {
-    result.labels.has(label) == any target in result.targets { target?.label == label }
+    result.labels.has(label)
+      == any piece in result.pieces { piece.labeling is :labeled(target) and target.label == label }
   }
 
   // The jumps that lack a label only because they aren't reached are listed, for a warning.
   claim every address: u8 {
-    result.unreached_jumps.has(address) == any piece in result.pieces {
+    result.unreached_jumps().has(address) == any piece in result.pieces {
       piece.address == address
         and piece.can_take_label(program.size, set)
         and not paths.is_reached(address, program, set)
     }
   }
 
-  pieces = divide(program, set)
+  divided = divide(program, set)
   reached = paths.reached_addresses(program, set)
-  targets = pieces.map(piece => {
-    if reached.has(piece.address) { piece.target(pieces, program.size, set) } else { none }
+  pieces = divided.map(piece => {
+    labeling: Labeling = match piece.target(divided, program.size, set) {
+      none => :no_target
+      some(target) if reached.has(piece.address) => :labeled(target)
+      some(_) => :unreached
+    }
+
+    Piece { ..piece, labeling }
   })
 
-  unreached = pieces.filter(piece => {
-    not reached.has(piece.address) and piece.target(pieces, program.size, set) is not none
-  })
+  Outline { pieces, labels: Set.of(pieces.filter_map(piece => piece.label_used())) }
+}
 
-  Outline {
-    pieces,
-    targets,
-    labels: Set.of(targets.filter_map(target => target?.label)),
-    unreached_jumps: unreached.map(piece => piece.address),
-  }
+fn Piece.label_used(self) -> u8? {
+  if @labeling is :labeled(target) { target.label } else { none }
+}
+
+pub fn Outline.unreached_jumps(self) -> List<u8> {
+  @pieces.filter(piece => piece.labeling is :unreached).map(piece => piece.address)
 }
 
 fn divide(program: Program, set: InstructionSet) -> List<Piece> {
