@@ -1,6 +1,6 @@
 // Works out what an instruction does for every starting state at once, by running its pulses on
 // formulas in place of bytes.
-part prediction, proofs/effects
+part proofs/prediction, proofs/effects
 
 import ./datapath { Buses, Machine, Registers, ticked }
 import ./emulator { after_pulses, sent_by }

@@ -2,7 +2,7 @@
 //
 // Each formula is simplified and then stored once, so two that are the same have the same Term.
 // Equal Terms always have equal values. The reverse isn't so, and takes a Comparer to decide.
-part valuation
+part proofs/valuation
 
 import ./datapath { Machine }
 
